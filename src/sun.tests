@@ -1,0 +1,69 @@
+import time
+
+fn at(timestamp: Str) -> Moment { time.parse(timestamp) else panic("that's a timestamp") }
+
+test "the worked example in NREL's Solar Position Algorithm" {
+  golden = Place { latitude: 39.742476, longitude: -105.1786 }
+  found = position(golden, at("2003-10-17T12:30:30-07:00"))
+
+  // The report has an azimuth of 194.34024° and a zenith angle of 50.11162°.
+  expect found == Position { bearing: 194_34, height: 39_89 }
+}
+
+test "Meeus's example 25.a, of the sun's declination" {
+  (declination, _) = among_the_stars(2_448_908.5 - 2_451_545.0)
+  expect declination.to_degrees().is_near(-7.78507, 0.0001)
+}
+
+test "the sun's upper edge is on the horizon at London's midsummer sunrise and sunset" {
+  london = Place { latitude: 51.5074, longitude: -0.1278 }
+  (timestamp, bearing) =
+    each(("2027-06-21T04:43:00+01:00", 49_00), ("2027-06-21T21:21:30+01:00", 311_00))
+  found = position(london, at(timestamp))
+  expect (found.height + 27).abs() <= 10
+  expect angles.between(found.bearing, bearing) <= 50
+}
+
+test "Sydney's midwinter noon sun is in the north" {
+  found = position(Place { latitude: -33.87, longitude: 151.21 }, at("2027-06-21T11:57:00+10:00"))
+  expect angles.between(found.bearing, 0) <= 20
+  expect (found.height - (90_00 - 33_87 - 23_44)).abs() <= 5
+}
+
+test "the midsummer sun circles the pole at one height" {
+  found = position(
+    Place { latitude: 90.0, longitude: 0.0 },
+    at("2027-06-21T00:00:00Z") + 1h * each(0..24),
+  )
+  expect (found.height - 23_47).abs() <= 2
+}
+
+fn expect_patch_holds_the_sun(place: Place, start: Moment) {
+  patch = position(place, start + 30s).patch()
+  for second in 0..=60 by 10 {
+    center = position(place, start + 1s * second)
+    expect patch.arc.has(center.bearing)
+    expect patch.bottom <= max(center.height - 27, -right_angle)
+    expect patch.top >= min(center.height + 27, right_angle)
+  }
+}
+
+type Latitude = Int where -90 <= it <= 90
+type Longitude = Int where -180 <= it <= 180
+type MinuteOfCentury = Int where 0 <= it < 36_525 * 24 * 60
+
+test "a patch holds the sun all through its minute" (
+  latitude: Latitude,
+  longitude: Longitude,
+  minute: MinuteOfCentury,
+) {
+  place = Place { latitude: F64(latitude), longitude: F64(longitude) }
+  expect_patch_holds_the_sun(place, at("2000-01-01T00:00:00Z") + 1m * minute)
+}
+
+test "a patch holds the sun as it passes overhead" {
+  place = Place { latitude: each(23.44, 23.0, 22.9, 22.0), longitude: 0.0 }
+  for minute in 0..1_440 {
+    expect_patch_holds_the_sun(place, at("2027-06-21T00:00:00Z") + 1m * minute)
+  }
+}
