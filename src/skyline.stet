@@ -1,0 +1,151 @@
+// What a scout's readings say about the skyline, and whether it hides the sun.
+import ./angles { Arc, Bearing, Height, clockwise, full_turn, half_turn }
+import ./sun { Patch }
+
+pub data Reading { bearing: Bearing, height: Height }
+
+// The widest angle between two neighboring readings that still counts as measured.
+pub type MaxGap = Int where 0 <= it < half_turn
+
+pub type Skyline { pub readonly readings: List<Reading> = [], pub readonly max_gap: MaxGap }
+  claim every i in 0..@readings.size {
+    every j in 0..i { @readings[j].bearing < @readings[i].bearing }
+  }
+
+// The skyline from one reading to the next, clockwise. If it's measured, it's taken to stay between
+// `low` and `high`. A sloping line would be a guess, since a wall's edge could be anywhere in it.
+pub data Stretch { arc: Arc, low: Height, high: Height, is_measured: Bool }
+
+pub table Sunlight | label: Str {
+  direct           | "direct sun"
+  blocked          | "shade"
+  uncertain        | "too close to call"
+  unknown          | "unknown"
+  down             | "sun down"
+}
+
+pub fn Skyline.new(max_gap: MaxGap) -> Skyline { Skyline { max_gap } }
+
+// Returns false, and changes nothing, if the bearing already has another height.
+pub fn Skyline.add(edit self, reading: Reading) -> Bool {
+  claim result == @readings.has(reading)
+  claim every earlier in old @readings { @readings.has(earlier) }
+
+  at = @readings.find_where(other => other.bearing >= reading.bearing) else @readings.size
+  if at < @readings.size and @readings[at].bearing == reading.bearing {
+    return @readings[at] == reading
+  }
+
+  @readings.insert(at, reading)
+  true
+}
+
+// Returns the stretches in order, all the way around.
+pub fn Skyline.stretches(self) -> List<Stretch> {
+  if @readings.is_empty() {
+    return [
+      Stretch { arc: Arc { start: 0, width: full_turn }, low: 0, high: 0, is_measured: false },
+    ]
+  }
+
+  List.filled_by(@readings.size, i => @stretch_after(i))
+}
+
+fn Skyline.next_reading(self, i: Size) -> Reading {
+  @readings[if i + 1 < @readings.size { i + 1 } else { 0 }]
+}
+
+fn Skyline.stretch_after(self, i: Size) -> Stretch {
+  left = @readings[i]
+  right = @next_reading(i)
+  width = if @readings.size == 1 { full_turn } else { clockwise(left.bearing, right.bearing) }
+  Stretch {
+    arc: Arc { start: left.bearing, width },
+    low: min(left.height, right.height),
+    high: max(left.height, right.height),
+    is_measured: width <= @max_gap,
+  }
+}
+
+// Says what light there is during a minute in which the sun stays inside this patch.
+pub fn Skyline.sunlight(self, sun: Patch) -> Sunlight {
+  claim (result == :down) == (sun.bottom < 0)
+
+  // The sun is only direct above every reading that it passes, and only blocked below them all.
+  claim if result == :direct { @is_cleared_by(sun) }
+  claim if result == :blocked { @hides(sun) }
+
+  if sun.bottom < 0 { return :down }
+  if @readings.is_empty() { return :unknown }
+
+  var is_above = true, is_below = true
+  for i in 0..@readings.size {
+    stretch = @stretch_after(i)
+    if not stretch.arc.overlaps(sun.arc) { continue }
+    if not stretch.is_measured { return :unknown }
+    if sun.bottom <= stretch.high { is_above = false }
+    if sun.top >= stretch.low { is_below = false }
+  }
+
+  prove every bearing: Bearing {
+    if sun.arc.has(bearing) {
+      spec i = @reading_before(bearing)
+      @is_measured_by(bearing, @readings[i], @next_reading(i))
+        and (not is_above or sun.bottom > @stretch_after(i).high)
+        and (not is_below or sun.top < @stretch_after(i).low)
+    }
+  } by {
+    stretch_is_between_neighbors(self, bearing)
+  }
+
+  if is_above { :direct } else if is_below { :blocked } else { :uncertain }
+}
+
+// The rest says what "direct" and "blocked" mean, in terms of the readings alone.
+
+// Whether the two readings are on either side of the bearing, with no other between them, and close
+// enough together for it to count as measured.
+pub spec fn Skyline.is_measured_by(self, bearing: Bearing, left: Reading, right: Reading) -> Bool {
+  gap = (right.bearing - left.bearing).floor_mod(full_turn)
+  (bearing - left.bearing).floor_mod(full_turn) <= gap <= @max_gap and every other in @readings {
+    not (0 < (other.bearing - left.bearing).floor_mod(full_turn) < gap)
+  }
+}
+
+pub spec fn Skyline.is_cleared_by(self, sun: Patch) -> Bool {
+  every bearing: Bearing {
+    if sun.arc.has(bearing) {
+      any left in @readings {
+        any right in @readings {
+          @is_measured_by(bearing, left, right) and max(left.height, right.height) < sun.bottom
+        }
+      }
+    }
+  }
+}
+
+pub spec fn Skyline.hides(self, sun: Patch) -> Bool {
+  every bearing: Bearing {
+    if sun.arc.has(bearing) {
+      any left in @readings {
+        any right in @readings {
+          @is_measured_by(bearing, left, right) and sun.top < min(left.height, right.height)
+        }
+      }
+    }
+  }
+}
+
+spec fn Skyline.reading_before(self, bearing: Bearing) -> Int {
+  @readings.find_last_where(reading => reading.bearing <= bearing) else (@readings.size - 1)
+}
+
+proof fn stretch_is_between_neighbors(skyline: Skyline, bearing: Bearing) {
+  require not skyline.readings.is_empty()
+
+  spec i = skyline.reading_before(bearing)
+  claim 0 <= i < skyline.readings.size and skyline.stretch_after(i).arc.has(bearing)
+  claim if skyline.stretch_after(i).is_measured {
+    skyline.is_measured_by(bearing, skyline.readings[i], skyline.next_reading(i))
+  }
+}
