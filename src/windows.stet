@@ -1,0 +1,105 @@
+// Finds the runs of minutes that have the light a scene asks for.
+import ./angles { Arc, Bearing, degree }
+import ./skyline { Skyline, Sunlight }
+import ./sun { Patch }
+
+pub table Light | label: Str {
+  behind        | "light from behind"
+  side          | "light from the side"
+  shade         | "open shade"
+}
+
+pub type Length = Int where it >= 1  // In minutes.
+
+// The light that a scene wants, and for how long, from a camera that faces this way.
+pub data Request { light: Light, facing: Bearing, minutes: Length }
+
+pub data Minute { sun: Patch, sunlight: Sunlight }
+
+// The minutes of a list from `start` up to, but not including, `end`.
+pub data Span { start: Size, end: Size } where start < end
+
+pub fn Span.minutes(self) -> Int { @end - @start }
+
+// A higher sun is top light, whichever way the camera faces.
+pub const highest_sun = 60 * degree
+
+// Whether the sun is where the request needs it, whatever the skyline does.
+pub fn Request.suits(self, sun: Patch) -> Bool {
+  // These are measured clockwise from the way that the camera faces.
+  first = angles.clockwise(@facing, sun.arc.start)
+  last = first + sun.arc.width
+  is_within = match @light {
+    :behind => last <= 45 * degree or (315 * degree <= first and last <= 405 * degree)
+    :side => (45 * degree <= first and last <= 135 * degree)
+      or (225 * degree <= first and last <= 315 * degree)
+    :shade => return true
+  }
+
+  is_within and sun.top <= highest_sun
+}
+
+pub fn Request.is_met_by(self, minute: Minute) -> Bool {
+  claim if result {
+    minute.sunlight == if @light == :shade { :blocked } else { :direct }
+  }
+
+  claim if result and @light != :shade { minute.sun.top <= 60_00 }
+  claim every bearing: Bearing {
+    if result and minute.sun.arc.has(bearing) {
+      match @light {
+        :behind => angles.between(@facing, bearing) <= 45_00
+        :side => 45_00 <= angles.between(@facing, bearing) <= 135_00
+        :shade => true
+      }
+    }
+  }
+
+  match minute.sunlight {
+    :direct => @light != :shade and @suits(minute.sun)
+    :blocked => @light == :shade
+    :uncertain | :unknown | :down => false
+  }
+}
+
+pub fn find(minutes: [Minute], request: Request) -> List<Span> {
+  // Each window is long enough, and every minute in it meets the request.
+  claim every window in result { is_usable(minutes, request, window) }
+
+  // No usable time is left out, or split between two windows.
+  claim every usable: Span {
+    if is_usable(minutes, request, usable) {
+      any window in result { window.start <= usable.start and usable.end <= window.end }
+    }
+  }
+
+  // They're in order, and no minute is offered twice.
+  claim every i in 1..result.size { result[i - 1].end < result[i].start }
+
+  var found = List<Span>(), start = 0
+  for at, minute in minutes {
+    invariant 0 <= start <= at
+    invariant every i in start..at { request.is_met_by(minutes[i]) }
+    invariant start == 0 or not request.is_met_by(minutes[start - 1])
+    invariant every window in found { window.end < start and is_usable(minutes, request, window) }
+    invariant every i in 1..found.size { found[i - 1].end < found[i].start }
+    invariant every usable: Span {
+      if usable.start < start and is_usable(minutes, request, usable) {
+        any window in found { window.start <= usable.start and usable.end <= window.end }
+      }
+    }
+
+    if request.is_met_by(minute) { continue }
+    if at - start >= request.minutes { found.push(Span { start, end: at }) }
+    start = at + 1
+  }
+
+  if minutes.size - start >= request.minutes { found.push(Span { start, end: minutes.size }) }
+  found
+}
+
+pub spec fn is_usable(minutes: [Minute], request: Request, span: Span) -> Bool {
+  span.end <= minutes.size
+    and span.end - span.start >= request.minutes
+    and every i in span.start..span.end { request.is_met_by(minutes[i]) }
+}
