@@ -1,0 +1,74 @@
+// The possible shooting dates.
+import time { Date }
+
+// Dates that follow one another, including both ends.
+pub data Run { first: Date, last: Date }
+
+// The runs are in order, with at least one date between each and the next. So a window that passes
+// midnight is always inside one run.
+pub type Dates { pub readonly runs: List<Run> }
+
+pub Dates is Shown {
+  fn text(self) -> Text { @runs.map(run => run.label()).join(",") }
+}
+
+pub Dates is FromText {
+  misfit = "dates in 2000 to 2099, such as 2027-06-14..2027-06-18,2027-06-21"
+
+  fn read(text: Str) -> Dates? {
+    var runs = List<Run>()
+    for part in text.split(',') { runs.push(try read_run(part)) }
+    Dates { runs: merged(runs) }
+  }
+}
+
+pub fn Run.dates(self) -> List<Date> { @first.through(@last) }
+
+pub fn Run.label(self) -> Text {
+  if @first == @last { "{@first}" } else { "{@first}..{@last}" }
+}
+
+pub fn day_after(date: Date) -> Date {
+  date.plus_days(1) else panic("shooting dates end long before the year 9999")
+}
+
+fn read_run(text: Str) -> Run? {
+  (before, after) = text.cut_text("..")
+  first = try read_date(before)
+  last = try read_date(after else before)
+  if first <= last { Run { first, last } } else { none }
+}
+
+// The sun's formulas are centered on 2000, and lose accuracy over the centuries.
+fn read_date(text: Str) -> Date? {
+  date = try Date.parse(text.trim())
+  if 2000 <= date.year <= 2099 { date } else { none }
+}
+
+fn merged(runs: [Run]) -> List<Run> {
+  var joined = List<Run>()
+  for run in runs.sorted_by(run => run.first) {
+    if edit joined.last() is some(previous) and run.first <= day_after(previous.last) {
+      if run.last > previous.last { previous.last = run.last }
+    } else {
+      joined.push(run)
+    }
+  }
+
+  joined
+}
+
+fn tidied(text: Str) -> Text? { Dates.read(text).map(dates => "{dates}") }
+
+test "dates are sorted, and joined where they touch or overlap" {
+  expect tidied("2027-06-21") == "2027-06-21"
+  expect tidied("2027-06-21, 2027-06-14..2027-06-19") == "2027-06-14..2027-06-19,2027-06-21"
+  expect tidied("2028-01-01,2027-12-31,2027-12-31") == "2027-12-31..2028-01-01"
+  expect tidied("2027-06-01..2027-06-30,2027-06-10..2027-06-12") == "2027-06-01..2027-06-30"
+}
+
+test "what isn't a list of dates is refused" {
+  text = each("", "2027-02-29", "2027-06-02..2027-06-01", "2027-06-01..", "2027-06-01,", "21/6/27")
+  expect Dates.read(text) is none
+  expect Dates.read(each("1999-12-31", "2099-12-31..2100-01-01")) is none
+}

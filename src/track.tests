@@ -1,0 +1,40 @@
+import time
+import ./skyline { Reading }
+
+fn at(clock: Str) -> Moment {
+  time.parse("2027-03-20T{clock}:00Z") else panic("that's a time")
+}
+
+// On the equator at the equinox, the sun rises due east by 06:08 and climbs 15° an hour. This site
+// has a wall 30° high in the east, and nothing is measured in the west.
+fn beside_a_wall() -> Track {
+  var skyline = Skyline(45_00)
+  for bearing in [70_00, 110_00] { _ = skyline.add(Reading { bearing, height: 30_00 }) }
+  day = Period { start: at("00:00"), end: at("00:00") + 24h }
+  Track(Place { latitude: 0.0, longitude: 0.0 }, skyline, day)
+}
+
+fn period(start: Str, end: Str) -> Period { Period { start: at(start), end: at(end) } }
+
+test "the sun rises behind a wall, and clears it two hours later" {
+  track = beside_a_wall()
+  expect track.spells(period("05:00", "10:00")) == [
+    Spell { period: period("05:00", "06:08"), sunlight: :down },
+    Spell { period: period("06:08", "08:05"), sunlight: :blocked },
+    Spell { period: period("08:05", "08:09"), sunlight: :uncertain },
+    Spell { period: period("08:09", "10:00"), sunlight: :direct },
+  ]
+  expect track.spells(period("13:00", "17:00")).map(spell => spell.sunlight) == [:unknown]
+}
+
+test "the wall gives shade and then backlight, and the unmeasured west gives nothing" {
+  track = beside_a_wall()
+  (light, facing, expected) = each<(windows.Light, Int, List<Period>)>(
+    (:shade, 0, [period("06:08", "08:05")]),
+    (:behind, 90_00, [period("08:09", "10:06")]),
+    (:side, 0, [period("08:09", "10:06")]),
+    (:behind, 270_00, []),
+  )
+  found = track.find_windows(Request { light, facing, minutes: 30 })
+  expect found.map(span => track.period_of(span)) == expected
+}
