@@ -1,0 +1,64 @@
+import ./survey
+
+const header = "scene,site,camera,light,minutes\n"
+
+fn sites() -> List<Site> {
+  text = """
+    site: Mill Yard
+    position: 51.5, -0.12
+    time zone: Europe/London
+    camera: Gate, 250
+    camera: Door, 10
+    site: Pier
+    position: 50.8, -0.14
+    time zone: Europe/London
+    """
+  survey.read(text).map(((_, site)) => site) catch _ { panic("that's a survey") }
+}
+
+fn shot(scene: Str, camera: Str, light: Light, facing: Int, minutes: Int) -> Shot {
+  Shot { scene, site: "Mill Yard", camera, request: Request { light, facing, minutes } }
+}
+
+test "a scene uses the camera that it names, or else each one" {
+  expect read(header + "1,Mill Yard,Door,behind,45\n2,Mill Yard,,side,5\n", sites()) == [
+    shot("1", "Door", :behind, 10_00, 45),
+    shot("2", "Gate", :side, 250_00, 5),
+    shot("2", "Door", :side, 10_00, 5),
+  ]
+  expect read(header, sites()).is_empty()
+}
+
+test "a spreadsheet's export is read as it is" {
+  text = "\u{feff}Minutes;Scene;Cast;Light; Site ;Camera\r\n;;;;;\r\n"
+    + "30;\"4; the row\";Ann;Open Shade; mill yard ;GATE\r\n"
+  expect read(text, sites()) == [shot("4; the row", "Gate", :shade, 250_00, 30)]
+}
+
+fn complaint(text: Str) -> Text {
+  _ = read(text, sites()) catch e { return "{e.line}: {e.message}" }
+  "accepted"
+}
+
+test "a mistake is reported with its line" {
+  (text, expected) = each<(Text, Str)>(
+    ("", "1: no `scene` column"),
+    ("scene,site,camrea,light,minutes", "1: no `camera` column"),
+    (header + "\n,Mill Yard,,side,5", "3: the scene needs a name"),
+    (header + "1,Mill,,side,5", "2: no survey has a site called `Mill`"),
+    (header + "1,Pier,,shade,5", "2: Pier has no cameras"),
+    (header + "1,Mill Yard,Roof,side,5", "2: Mill Yard has no camera called `Roof` (it has Gate, "),
+    (header + "1,Mill Yard,,front,5", "2: the light has to be behind, side or shade"),
+    (header + "1,Mill Yard,,side,0", "2: minutes has to be"),
+    (header + "1,Mill Yard,,side,1.5", "2: minutes has to be"),
+    (header + "1,Mill Yard,,side", "2: "),
+    (header + "1,Mill Yard,,side,5\n\"2,Mill Yard,,side,5", "3: "),
+  )
+  expect complaint(text).first_bytes(expected.size) == expected
+}
+
+test "a damaged list is read or refused, and never crashes" (position: u8, damage: Text) {
+  whole = header + "1,Mill Yard,Door,behind,45\n\"2\",Mill Yard,,side,5\n"
+  at = Int(position) % whole.size
+  _ = complaint("{whole[..at]}{damage}{whole[at + 1..]}")
+}
