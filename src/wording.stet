@@ -1,0 +1,52 @@
+// The words and times that the cards and the terminal share.
+import time { Date }
+import zone as zones { Zone }
+import ./plan { Offer }
+import ./track { Period }
+
+pub fn date(day: Date) -> Text { zones.format("%a %-d %b %Y", day.start_of_day()) }
+
+pub fn length(minutes: Int) -> Text {
+  match (minutes / 60, minutes % 60) {
+    (0, rest) => "{rest} min"
+    (hours, 0) => "{hours} h"
+    (hours, rest) => "{hours} h {rest} min"
+  }
+}
+
+// Returns a period's times, for listing under a day. An end that's on another day has its date.
+pub fn times(zone: Zone, day: Period, period: Period) -> Text {
+  // An hour happens twice when the clocks go back, so around a change each time names its zone.
+  has_change = zone.next_change(min(day.start, period.start) - 1m) is some(change)
+    and change <= max(day.end, period.end)
+  suffix = if has_change { " %Z" } else { "" }
+
+  "{clock(zone, day, period.start, suffix)}–{clock(zone, day, period.end, suffix)}"
+}
+
+fn clock(zone: Zone, day: Period, moment: Moment, suffix: Str) -> Text {
+  if moment == day.end { return zone.format("24:00{suffix}", moment - 1m) }
+  prefix = if day.start <= moment < day.end { "" } else { "%-d %b " }
+  zone.format("{prefix}%H:%M{suffix}", moment)
+}
+
+// Says how many windows there are, or why there's none.
+pub fn verdict(offer: Offer) -> Text {
+  if not offer.windows.is_empty() {
+    return "{offer.windows.size.with_noun("window", "windows")}, up to {length(offer.longest)}"
+  }
+
+  if offer.longest > 0 {
+    return "no window: the light lasts {length(offer.longest)} at most"
+  }
+
+  if offer.unknown > 0 {
+    return "no window: the skyline isn't measured where it matters"
+  }
+
+  if offer.uncertain > 0 {
+    return "no window: the sun is too close to the skyline to call"
+  }
+
+  "no window: this light never comes on these dates"
+}
