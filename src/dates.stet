@@ -13,7 +13,7 @@ pub Dates is Shown {
 }
 
 pub Dates is FromText {
-  misfit = "dates in 2000 to 2099, such as 2027-06-14..2027-06-18,2027-06-21"
+  misfit = "must be dates in 2000 to 2099, such as 2027-06-14..2027-06-18,2027-06-21"
 
   fn read(text: Str) -> Dates? {
     var runs = List<Run>()
