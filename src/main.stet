@@ -3,11 +3,12 @@
 import cli
 import io
 import system
+import ./card
 import ./dates { Dates }
 import ./mistake { Mistake }
 import ./plan
 import ./scenes { Shot }
-import ./site { Site, is_same_name }
+import ./site { Site }
 import ./summary
 import ./survey
 
@@ -16,6 +17,7 @@ data Options {
   surveys: Surveys,  // the scouts' surveys
   scenes: cli.File,  // the scene list, as CSV
   dates: Dates,      // the possible shooting dates, as in 2027-06-14..2027-06-18,2027-06-21
+  out: cli.File,     // the folder for the cards, which is made if it's missing
 }
 
 type Surveys = List<cli.File> where it.size > 0
@@ -36,13 +38,15 @@ fn mistake_in(file: cli.File, mistake: Mistake) -> Failure {
 }
 
 fn read_sites(surveys: [cli.File]) -> List<Site> {
-  var sites = List<Site>()
+  var sites = List<Site>(), file_names = Set<Text>()
   for file in surveys {
     text = read_text(file)
     found = survey.read(text) catch e { fail mistake_in(file, e) }
     for (line, site) in found {
-      if sites.any(earlier => is_same_name(earlier.name, site.name)) {
-        fail mistake_in(file, Mistake { line, message: "{site.name} was already surveyed" })
+      name = card.file_name(site.name)
+      if not file_names.add(name) {
+        message = "{site.name} needs another name, since an earlier site's card is {name} too"
+        fail mistake_in(file, Mistake { line, message })
       }
 
       sites.push(site)
@@ -57,10 +61,31 @@ fn read_shots(file: cli.File, sites: [Site]) -> List<Shot> {
   scenes.read(text, sites) catch e { fail mistake_in(file, e) }
 }
 
+// Returns a summary of each card.
+fn write_cards(folder: Path, sites: [Site], shots: [Shot], dates: Dates) -> List<Text> {
+  io.make_folders(folder)
+  var summaries = List<Text>()
+  for site in sites {
+    site_plan = plan.for_site(site, shots, dates)
+    name = card.file_name(site.name)
+    io.save("{folder}/{name}", card.page(site_plan).text())
+    summaries.push(summary.of(site_plan, name))
+  }
+
+  summaries
+}
+
 fn run(options: Options) {
+  // No card is written unless every survey and the whole scene list were accepted.
+  claim before io.save(_, _, _) { read_sites returned _ and read_shots returned _ }
+
   sites = read_sites(options.surveys)
   shots = read_shots(options.scenes, sites)
-  summaries = sites.map(site => summary.of(plan.for_site(site, shots, options.dates)))
+  summaries = write_cards(options.out.path(), sites, shots, options.dates) catch e {
+    fail Failure.write_failed("{e}")
+  }
+
+  // This comes last, so that a closed pipe can't leave a card unwritten.
   io.with_stdout(add => add(summaries.join("\n"))) catch e { fail Failure.write_failed("{e}") }
 }
 

@@ -1,9 +1,9 @@
 // These tests run the real main on a simulated machine.
-import server/scenarios { CommandResult, run_command, write_file }
+import server/scenarios { CommandResult, check_all_or_nothing, read_file, run_command, write_file }
 
 const london: Str = embed "../example/london.txt"
 const scene_list: Str = embed "../example/scenes.csv"
-const options = "--scenes scenes.csv --dates 2027-06-14..2027-06-18,2027-06-21"
+const options = "--scenes scenes.csv --dates 2027-06-14..2027-06-18,2027-06-21 --out cards"
 
 fn with_tool(scene: fn()) {
   files = [("london.txt", london), ("scenes.csv", scene_list)]
@@ -12,13 +12,13 @@ fn with_tool(scene: fn()) {
 
 test "the example in the README" with scenarios {
   summary = """
-    Mill Yard
+    Mill Yard (mill-yard.html)
       4 Mara arrives  Gate          behind for 1 h 30 min  6 windows, up to 5 h 19 min
       7 The handover  Gate          side for 1 h           no window: the light lasts 39 min at most
       7 The handover  Loading door  side for 1 h           12 windows, up to 5 h 17 min
       9 Close-ups     Loading door  shade for 2 h          6 windows, up to 4 h 4 min
 
-    Heath Ridge
+    Heath Ridge (heath-ridge.html)
       12 The letter    Bench  behind for 45 min  6 windows, up to 3 h 49 min
       13 Picnic        Bench  shade for 2 h      no window: the light lasts 18 min at most
       15 Walking home  Path   behind for 30 min  no window: the skyline isn't measured where it matters
@@ -36,14 +36,17 @@ fn refusal(exit_code: u8, message: Str) -> CommandResult {
 test "a mistake is reported with its file and line" with scenarios {
   with_tool(() => {
     write_file("more.txt", "\nsite: MILL YARD\nposition: 0, 0\ntime zone: UTC")
-    expect run_command("london.txt more.txt {options}")
-      == refusal(1, "more.txt:2: MILL YARD was already surveyed")
+    expect run_command("london.txt more.txt {options}") == refusal(
+      1,
+      "more.txt:2: MILL YARD needs another name, since an earlier site's card is mill-yard.html too",
+    )
     expect run_command("more.txt {options}")
       == refusal(1, "scenes.csv:2: MILL YARD has no cameras in its survey")
 
     write_file("more.txt", "site: Pier")
     expect run_command("london.txt more.txt {options}")
       == refusal(1, "more.txt:1: Pier has no `position:` line")
+    expect read_file("cards/mill-yard.html") is none
   })
 }
 
@@ -51,9 +54,55 @@ test "a wrong command line, or a file that can't be read, exits with 2" with sce
   with_tool(() => {
     expect run_command("x {options}") == refusal(2, "\"x\": no such file or folder")
     expect run_command(options).exit_code == 2
-    expect run_command("london.txt --scenes scenes.csv --dates June").exit_code == 2
+    expect run_command("london.txt --scenes scenes.csv --dates June --out cards").exit_code == 2
 
     // The second list would otherwise replace the first.
     expect run_command("london.txt {options} --dates 2027-07-01").exit_code == 2
+  })
+}
+
+fn card_called(name: Str) -> Text { read_file("cards/{name}.html") else panic("no such card") }
+
+test "a card has its own site's windows, and says why a scene has none" with scenarios {
+  with_tool(() => {
+    expect run_command("london.txt {options}").exit_code == 0
+
+    yard = card_called("mill-yard")
+    expect yard.contains("51.5033° N, 0.0755° W. Times are local (Europe/London).")
+    expect yard.contains("<h3>4 Mara arrives — Gate</h3>") and yard.contains("faces 271°")
+    expect yard.count("<b>") == 6 + 12 + 6
+    expect yard.contains("Mon 21 Jun 2027") and not yard.contains("19 Jun")
+    expect not yard.contains("Picnic") and not yard.contains("<small>unknown</small>")
+
+    ridge = card_called("heath-ridge")
+    expect ridge.contains("no window: the light lasts 18 min at most")
+    expect ridge.contains("<small>unknown</small>")
+  })
+}
+
+test "names can't add markup to a card, or move it out of its folder" with scenarios {
+  with_tool(() => {
+    write_file("odd.txt", "site: ../<script>\nposition: 0, 0\ntime zone: UTC\ncamera: <script>, 0")
+    write_file("scenes.csv", "scene,site,camera,light,minutes\n<script>,../<script>,,shade,1")
+    expect run_command("odd.txt {options}").exit_code == 0
+    expect not card_called("script").contains("<script>")
+  })
+}
+
+test "a card that can't be written exits with 3" with scenarios {
+  with_tool(() => {
+    write_file("cards", "a file")
+    ran = run_command("london.txt {options}")
+    expect ran.exit_code == 3 and ran.stdout == "" and ran.stderr.contains("cards")
+  })
+}
+
+test "whatever fails, a card is the old one or the new one" with scenarios {
+  with_tool(() => {
+    write_file("pier.txt", "site: Pier\nposition: 0, 0\ntime zone: UTC")
+    write_file("scenes.csv", "scene,site,camera,light,minutes")
+    command = "pier.txt --scenes scenes.csv --out cards --dates"
+    expect run_command("{command} 2027-01-01").exit_code == 0
+    check_all_or_nothing("{command} 2027-01-02")
   })
 }

@@ -4,8 +4,8 @@ import unicode
 import ./plan { Plan }
 import ./wording
 
-// Returns the site's name, and a line for each of its shots.
-pub fn of(plan: Plan) -> Text {
+// Returns the site's name and its card's, and a line for each of its shots.
+pub fn of(plan: Plan, file_name: Str) -> Text {
   rows = plan.offers.map(offer => {
     shot = offer.shot
     cells: List<Text> = [
@@ -18,5 +18,5 @@ pub fn of(plan: Plan) -> Text {
   })
 
   lines = if rows.is_empty() { "  no scenes\n" } else { unicode.format_table(rows, []) }
-  "{printf.replace_control_chars(plan.site.name)}\n{lines}"
+  "{printf.replace_control_chars(plan.site.name)} ({file_name})\n{lines}"
 }

@@ -1,0 +1,149 @@
+// Writes a site's card, which is one web page that needs no other file.
+import markup
+import unicode
+import zone { Zone }
+import ./angles
+import ./plan { Day, Offer, Plan }
+import ./site { Site }
+import ./skyline { Sunlight }
+import ./timeline
+import ./windows
+import ./wording
+
+const style: Html = embed "style.html"
+
+// File systems allow a name 255 bytes, and saving goes through a longer, temporary one.
+const max_name_bytes = 200
+
+// Returns a name such as mill-yard.html. Two sites may get the same one.
+pub fn file_name(site_name: Str) -> Text {
+  key = unicode.name_key(site_name)
+  words = unicode.split_where(key, c => {
+    c.is_space() or unicode.is_punctuation_or_symbol(c) or not unicode.is_printable(c)
+  })
+
+  stem = words.filter(word => not word.is_empty()).join("-")
+  if stem.is_empty() { "site.html" } else { "{stem.first_bytes(max_name_bytes)}.html" }
+}
+
+pub fn page(plan: Plan) -> Html {
+  site = plan.site
+  no_scenes: Html = if plan.offers.is_empty() { "<p>No scene is set here.</p>" } else { "" }
+  """
+    <!doctype html>
+    <html lang="en">
+    <meta charset="utf-8">
+    <meta name="viewport" content="width=device-width, initial-scale=1">
+    <title>{site.name}: sunlight card</title>
+    {style}
+    <h1>{site.name}</h1>
+    {facts(site)}
+    {timeline.key()}
+    <h2>Usable windows</h2>
+    {no_scenes}{plan.offers.map(offer => offer_section(plan, offer))}
+    <h2>The sun, day by day</h2>
+    <table>{plan.days.map(day => day_row(site.zone, day))}</table>
+    {footer(site)}
+    </html>
+
+    """
+}
+
+fn facts(site: Site) -> Html {
+  latitude = coordinate(site.place.latitude, "N", "S")
+  longitude = coordinate(site.place.longitude, "E", "W")
+  zone_name = site.zone.name() else panic("a survey gives its zone by name")
+  correction = if site.declination == 0 {
+    ""
+  } else {
+    " The scout's were corrected for a declination of {coordinate(angles.to_degrees(site.declination), "E", "W")}."
+  }
+
+  """
+    <p>{latitude}, {longitude}. Times are local ({zone_name}).
+    Bearings are from true north.{correction}</p>
+    """
+}
+
+fn coordinate(degrees: F64, positive: Str, negative: Str) -> Text {
+  "{degrees.abs().without_exponent()}° {if degrees < 0.0 { negative } else { positive }}"
+}
+
+fn offer_section(plan: Plan, offer: Offer) -> Html {
+  shot = offer.shot
+  request = shot.request
+  body: Html = if offer.windows.is_empty() {
+    "<p class='refused'>There's {wording.verdict(offer)}.</p>"
+  } else {
+    "<table>{plan.days.map(day => window_row(plan.site.zone, day, offer))}</table>"
+  }
+
+  """
+    <h3>{shot.scene} — {shot.camera}</h3>
+    <p>Needs {request.light.label} for {wording.length(request.minutes)}.
+    The camera faces {angles.label(request.facing)}.</p>
+    {body}{doubts(offer)}
+
+    """
+}
+
+// Tells the scout how much more time another visit might find.
+fn doubts(offer: Offer) -> List<Html> {
+  reasons = [
+    (offer.unknown, "in a direction that wasn't measured"),
+    (offer.uncertain, "too close to the skyline to call"),
+  ]
+  reasons.filter(((minutes, _)) => minutes > 0).map(((minutes, reason)) => {
+    line: Html = "<p><small>Left out over all dates: {wording.length(minutes)} with the sun {reason}.</small></p>"
+    line
+  })
+}
+
+fn window_row(zone: Zone, day: Day, offer: Offer) -> Html {
+  found = offer.windows_in(day)
+  var lines = List<Html>()
+  for window in found {
+    times = wording.times(zone, day.period, window)
+    lines.push("<div><b>{times}</b> ({wording.length(window.minutes())})</div>")
+  }
+
+  if lines.is_empty() { lines.push("no window") }
+  row(day, timeline.bar(zone, day, found), lines)
+}
+
+fn day_row(zone: Zone, day: Day) -> Html {
+  var lines = List<Html>()
+  for sunlight in Sunlight.all.filter(sunlight => sunlight != :down) {
+    spells = day.spells.filter(spell => spell.sunlight == sunlight)
+    times = spells.map(spell => wording.times(zone, day.period, spell.period)).join(", ")
+    if not spells.is_empty() {
+      lines.push("<div><small>{sunlight.label}</small> {times}</div>")
+    }
+  }
+
+  if lines.is_empty() { lines.push("the sun doesn't clear the horizon") }
+  row(day, timeline.bar(zone, day, []), lines)
+}
+
+fn row(day: Day, bar: Html, lines: [Html]) -> Html {
+  "<tr><th>{wording.date(day.date)}</th><td>{bar}</td><td>{lines}</td></tr>\n"
+}
+
+fn footer(site: Site) -> Html {
+  """
+    <footer>Light from behind is direct sun within 45° of where the camera faces, and light from the
+    side is 45° to 135° from it. Both need a sun below {angles.label(windows.highest_sun)}. In open
+    shade, the sun is up but behind the skyline. Between readings up to
+    {angles.label(site.skyline.max_gap)} apart, the skyline is taken to stay between their two
+    heights, and a wider gap is unknown. A window ends as its last time begins. Clouds aren't
+    forecast.</footer>
+    """
+}
+
+test "a file's name keeps only the site's letters and digits" {
+  expect file_name("St. Mary's Yard (2)") == "st-mary-s-yard-2.html"
+  expect file_name("../../etc/passwd") == "etc-passwd.html"
+  expect file_name("Café 東京\u{0}") == "café-東京.html"
+  expect file_name("?") == "site.html"
+  expect file_name("é".repeat(500)).size == 205
+}
