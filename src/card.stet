@@ -5,6 +5,7 @@ import zone { Zone }
 import ./angles
 import ./plan { Day, Offer, Plan }
 import ./site { Site }
+import ./sky
 import ./skyline { Sunlight }
 import ./timeline
 import ./windows
@@ -39,6 +40,7 @@ pub fn page(plan: Plan) -> Html {
     <h1>{site.name}</h1>
     {facts(site)}
     {timeline.key()}
+    {diagrams(plan)}
     <h2>Usable windows</h2>
     {no_scenes}{plan.offers.map(offer => offer_section(plan, offer))}
     <h2>The sun, day by day</h2>
@@ -67,6 +69,34 @@ fn facts(site: Site) -> Html {
 
 fn coordinate(degrees: F64, positive: Str, negative: Str) -> Text {
   "{degrees.abs().without_exponent()}° {if degrees < 0.0 { negative } else { positive }}"
+}
+
+fn diagrams(plan: Plan) -> Html {
+  var cameras = List<Html>()
+  for camera in plan.site.cameras {
+    cameras.push("<li>{camera.name}, facing {angles.label(camera.facing)}</li>")
+  }
+
+  paths = sky.outermost_days(plan).map(day => wording.date(day.date)).join(", and dashed for ")
+  """
+    <figure>{sky.panorama(plan)}</figure>
+    <figure class="beside">{sky.overhead(plan)}<figcaption>
+    <h3>Cameras</h3><ol>{cameras}</ol>
+    <h3>Sun</h3><p>Its path is drawn for {paths}. The numbers on it are hours.</p>
+    <h3>Skyline</h3><p>Each small dot is a reading. {unmeasured(plan.site)}</p>
+    <p><small>The round diagram is a map, with the horizon at its rim and the sky overhead at its
+    center.</small></p>
+    </figcaption></figure>
+    """
+}
+
+fn unmeasured(site: Site) -> Text {
+  if site.skyline.readings.size < 2 { return "There are too few, so every direction is unknown." }
+
+  gaps = site.skyline.stretches().filter(stretch => not stretch.is_measured)
+  if gaps.is_empty() { return "They go all the way around." }
+  arcs = gaps.map(gap => "{angles.label(gap.arc.start)} to {angles.label(gap.arc.end())}")
+  "It's unknown clockwise from {arcs.join(", and from ")}."
 }
 
 fn offer_section(plan: Plan, offer: Offer) -> Html {

@@ -77,6 +77,7 @@ test "a card has its own site's windows, and says why a scene has none" with sce
     ridge = card_called("heath-ridge")
     expect ridge.contains("no window: the light lasts 18 min at most")
     expect ridge.contains("<small>unknown</small>")
+    expect ridge.contains("unknown clockwise from 210° to 20°.")
   })
 }
 

@@ -17,6 +17,9 @@
   th + td { width: 46%; }
   td { font-variant-numeric: tabular-nums; }
   figure { margin: 1em 0; text-align: center; }
+  .beside { display: flex; flex-wrap: wrap; align-items: center; gap: 1em 2em; }
+  figcaption { flex: 1 12em; text-align: left; }
+  ol { margin: .3em 0; }
   .key span { display: inline-block; margin-right: 1.2em; }
   .refused { color: #a32418; font-weight: 600; }
 </style>

@@ -19,8 +19,7 @@ const patch_radius = 50
 const epoch_seconds = 946_728_000
 
 pub fn position(place: Place, moment: Moment) -> Position {
-  days = F64(moment.seconds() - epoch_seconds) / 86_400.0
-  (declination, greenwich_hour_angle) = among_the_stars(days)
+  (declination, greenwich_hour_angle) = among_the_stars(days_since_epoch(moment))
   hour_angle = greenwich_hour_angle + place.longitude.to_radians()
   latitude = place.latitude.to_radians()
 
@@ -35,6 +34,13 @@ pub fn position(place: Place, moment: Moment) -> Position {
     height: angles.from_degrees(height + refraction(height)),
   }
 }
+
+// Returns how many degrees north of the equator the sun is.
+pub fn degrees_north(moment: Moment) -> F64 {
+  among_the_stars(days_since_epoch(moment)).0.to_degrees()
+}
+
+fn days_since_epoch(moment: Moment) -> F64 { F64(moment.seconds() - epoch_seconds) / 86_400.0 }
 
 // Returns the sun's declination and its hour angle at Greenwich, in radians.
 fn among_the_stars(days: F64) -> (F64, F64) {

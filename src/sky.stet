@@ -1,0 +1,219 @@
+// Draws a site's skyline, its cameras and the sun's paths.
+import markup
+import ./angles { Arc, degree, full_turn, half_turn, right_angle }
+import ./plan { Day, Plan }
+import ./site { Site }
+import ./skyline { Stretch }
+import ./sun
+import ./timeline { color, ink }
+
+// A panorama unrolls the sky, starting at a bearing. An overhead view is a map with north at the
+// top, the horizon around its rim and the zenith at its center.
+type View = panorama(left_edge: Int) | overhead
+
+data Point { x: F64, y: F64 }
+
+const sky_color = "#fff8e1"
+const sun_color = "#c75b00"
+const compass_points: [Str; 8] = ["N", "NE", "E", "SE", "S", "SW", "W", "NW"]
+
+// The noon sun is near the middle, in either hemisphere.
+pub fn panorama(plan: Plan) -> Html {
+  view: View = :panorama(if plan.site.place.latitude < 0.0 { half_turn } else { 0 })
+  """
+    <svg viewBox="0 0 950 335" width="950" height="335" font-family="sans-serif" font-size="12"
+      text-anchor="middle" role="img" aria-label="The skyline, unrolled">{view.shapes(plan)}</svg>
+    """
+}
+
+pub fn overhead(plan: Plan) -> Html {
+  """
+    <svg viewBox="0 0 480 480" width="480" height="480" font-family="sans-serif" font-size="12"
+      text-anchor="middle" role="img" aria-label="The sky as a map">{View.overhead.shapes(plan)}</svg>
+    """
+}
+
+// Returns the days on which the sun is farthest north and south. Every other path is between
+// theirs.
+pub fn outermost_days(plan: Plan) -> List<Day> {
+  northward = plan.days.sorted_by(day => sun.degrees_north(day.period.start + 12h))
+  match northward {
+    [south, .., north] => [north, south]
+    else => northward
+  }
+}
+
+fn View.shapes(self, plan: Plan) -> List<Html> {
+  site = plan.site
+  stretches = site.skyline.stretches()
+  var shapes = @band(Arc { start: @seam(), width: full_turn }, 0, right_angle, sky_color)
+  for stretch in stretches { shapes.append(@stretch(stretch)) }
+  shapes.append(@grid())
+  for reading in site.skyline.readings {
+    shapes.push(dot(@point(reading.bearing, max(reading.height, 0)), 2, ink))
+  }
+
+  for index, camera in site.cameras { shapes.append(@camera(index + 1, camera.facing)) }
+  for stretch in stretches { shapes.append(@unknown_sign(stretch)) }
+  for index, day in outermost_days(plan) { shapes.push(@sun_path(site, day, is_dashed: index > 0)) }
+  shapes.append(@hours(site, outermost_days(plan)))
+  shapes
+}
+
+// The bearing at which drawing starts and ends.
+fn View.seam(self) -> Int {
+  match self {
+    :panorama(left_edge) => left_edge
+    :overhead => 0
+  }
+}
+
+fn View.point(self, bearing: Int, height: Int) -> Point {
+  @point_after_seam(angles.clockwise(@seam(), bearing), height)
+}
+
+// A negative height is in the margin, where the labels go.
+fn View.point_after_seam(self, turn: Int, height: Int) -> Point {
+  across = angles.to_degrees(turn)
+  down = angles.to_degrees(right_angle - height)
+  match self {
+    :panorama(_) => Point { x: 35.0 + 2.5 * across, y: 15.0 + 3.0 * down }
+    :overhead => Point {
+      x: 240.0 + 2.2 * down * across.to_radians().sin(),
+      y: 240.0 - 2.2 * down * across.to_radians().cos(),
+    }
+  }
+}
+
+fn View.stretch(self, stretch: Stretch) -> List<Html> {
+  if not stretch.is_measured { return @band(stretch.arc, 0, right_angle, color(:unknown)) }
+
+  // The diagrams end at the horizon.
+  low = max(stretch.low, 0)
+  high = max(stretch.high, 0)
+  @band(stretch.arc, low, high, color(:uncertain)) + @band(stretch.arc, 0, low, color(:blocked))
+}
+
+// A narrow gap has no room for a sign, and is left to its color.
+fn View.unknown_sign(self, stretch: Stretch) -> List<Html> {
+  if stretch.is_measured or stretch.arc.width < 30 * degree { return [] }
+
+  at = @point(angles.bearing_of(stretch.arc.start + stretch.arc.width / 2), 48 * degree)
+  (left, top) = ((at.x - 33.0).to_fixed(1), (at.y - 9.0).to_fixed(1))
+  [
+    "<rect x='{left}' y='{top}' width='66' height='18' rx='4' fill='#8a2a6b'/>",
+    label(at, "unknown", "#fff"),
+  ]
+}
+
+// Fills an arc of the sky between two heights. It's in two pieces if it crosses the seam.
+fn View.band(self, arc: Arc, low: Int, high: Int, fill: Str) -> List<Html> {
+  start = angles.clockwise(@seam(), arc.start)
+  end = start + arc.width
+  var shapes = List<Html>()
+  for (from, to) in [(start, min(end, full_turn)), (0, end - full_turn)] {
+    if from >= to or low == high { continue }
+    outline = points_text(@contour(from, to, low) + @contour(from, to, high).reversed())
+    shapes.push("<polygon points='{outline}' fill='{fill}' stroke='{fill}' stroke-width='0.5'/>")
+  }
+
+  shapes
+}
+
+// Returns a line of one height, between two turns from the seam.
+fn View.contour(self, from: Int, to: Int, height: Int) -> List<Point> {
+  steps = if self is :overhead { (to - from).ceil_div(3 * degree) } else { 1 }
+  List.filled_by(steps + 1, i => @point_after_seam(from + (to - from) * i / steps, height))
+}
+
+fn View.grid(self) -> List<Html> {
+  var shapes = List<Html>()
+  for height in 0..right_angle by 15 * degree {
+    shapes.push(faint_line(@contour(0, full_turn, height)))
+    start = @point_after_seam(0, height)
+    if self is :panorama(_) {
+      shapes.push(label(Point { ..start, x: start.x - 16.0 }, angles.label(height), ink))
+    } else if height > 0 and height % (30 * degree) == 0 {
+      shapes.push(label(start, angles.label(height), ink))
+    }
+  }
+
+  for index, name in compass_points {
+    bearing = index * 45 * degree
+    shapes.push(faint_line([@point(bearing, 0), @point(bearing, right_angle)]))
+    text: Text = if self is :overhead { name } else { "{name} {angles.label(bearing)}" }
+    shapes.push(label(@point(bearing, -13 * degree), text, ink))
+  }
+
+  shapes
+}
+
+// A numbered marker stands in the direction that the camera faces.
+fn View.camera(self, number: Int, facing: Int) -> List<Html> {
+  marker = @point(facing, -4 * degree)
+  sight = points_text([@point(facing, right_angle), marker])
+  [
+    "<polyline points='{sight}' stroke='#14579c' stroke-width='1.5'/>",
+    dot(marker, 9, "#14579c"),
+    label(marker, "{number}", "#fff"),
+  ]
+}
+
+fn View.sun_path(self, site: Site, day: Day, is_dashed: Bool) -> Html {
+  var path = "", previous: Point? = none
+  for minute in 0..=day.period.minutes() by 3 {
+    position = sun.position(site.place, day.period.start + 1m * minute)
+    if position.height < 0 {
+      previous = none
+      continue
+    }
+
+    // A jump of over half the panorama's width means that the sun has crossed the seam.
+    point = @point(position.bearing, position.height)
+    is_joined = previous is some(before) and (point.x - before.x).abs() < 450.0
+    path.add("{if is_joined { "L" } else { "M" }}{points_text([point])}")
+    previous = point
+  }
+
+  dashes = if is_dashed { "6 4" } else { "none" }
+  "<path d='{path}' fill='none' stroke='{sun_color}' stroke-width='2' stroke-dasharray='{dashes}'/>"
+}
+
+// Marks the sun at each hour, except where that would crowd an earlier mark.
+fn View.hours(self, site: Site, days: [Day]) -> List<Html> {
+  var shapes = List<Html>(), marked = List<Point>()
+  for day in days {
+    for hour in 0..day.period.minutes().ceil_div(60) {
+      moment = day.period.start + 1h * hour
+      position = sun.position(site.place, moment)
+      point = @point(position.bearing, position.height)
+      is_crowded = marked.any(other => (point.x - other.x).hypot(point.y - other.y) < 19.0)
+      if position.height < 0 or is_crowded { continue }
+
+      marked.push(point)
+      shapes.extend([
+        dot(point, 10, sun_color),
+        label(point, site.zone.format("%-H", moment), "#fff"),
+      ])
+    }
+  }
+
+  shapes
+}
+
+fn points_text(points: [Point]) -> Text {
+  points.map(point => "{point.x.to_fixed(1)},{point.y.to_fixed(1)}").join(" ")
+}
+
+fn faint_line(points: [Point]) -> Html {
+  "<polyline points='{points_text(points)}' fill='none' stroke='{ink}' stroke-opacity='0.2'/>"
+}
+
+fn dot(at: Point, radius: Int, fill: Str) -> Html {
+  "<circle cx='{at.x.to_fixed(1)}' cy='{at.y.to_fixed(1)}' r='{radius}' fill='{fill}'/>"
+}
+
+// The text is centered on the point.
+fn label(at: Point, text: Str, fill: Str) -> Html {
+  "<text x='{at.x.to_fixed(1)}' y='{(at.y + 4.0).to_fixed(1)}' fill='{fill}'>{text}</text>"
+}
