@@ -31,7 +31,11 @@ pub fn between(a: Bearing, b: Bearing) -> Int {
   min(clockwise(a, b), clockwise(b, a))
 }
 
-pub fn Arc.has(self, bearing: Bearing) -> Bool { clockwise(@start, bearing) <= @width }
+pub fn Arc.has(self, bearing: Bearing) -> Bool {
+  claim result == ((bearing - @start).floor_mod(full_turn) <= @width)
+
+  clockwise(@start, bearing) <= @width
+}
 
 pub fn Arc.end(self) -> Bearing { bearing_of(@start + @width) }
 

@@ -75,6 +75,11 @@ pub fn Skyline.sunlight(self, sun: Patch) -> Sunlight {
   claim if result == :direct { @is_cleared_by(sun) }
   claim if result == :blocked { @hides(sun) }
 
+  // Whatever the gaps are, no part of a direct sun is behind a point that the scout recorded.
+  claim every reading in @readings {
+    if result == :direct and sun.arc.has(reading.bearing) { reading.height < sun.bottom }
+  }
+
   if sun.bottom < 0 { return :down }
   if @readings.is_empty() { return :unknown }
 

@@ -28,6 +28,8 @@ pub fn Track.new(place: Place, skyline: Skyline, period: Period) -> Track {
 }
 
 pub fn Track.find_windows(self, request: Request) -> List<Span> {
+  claim every window in result { windows.is_usable(@minutes, request, window) }
+
   // Nobody is sent to shoot in the dark, in sun that a recorded building hides, or in a light that
   // depends on a direction that wasn't measured.
   claim every window in result {
