@@ -24,3 +24,22 @@
 5. If the light is right for long enough, I'm told, and I'm given the whole of that time.
 6. The times on a card are what a clock at the site shows, on one of my shooting dates.
 7. A mistake in a survey or the scene list is reported with its line, and no card is written.
+
+## Other rules
+
+- The sun is treated as reaching 0.5° from its center, to cover its disc and a minute's movement. So
+  windows start and end a few minutes on the safe side. Nothing more is allowed for a scout's error.
+- The sun is down until all of that patch is above the level horizon, even where the skyline is lower.
+- A window ends as its last time begins, so 09:00–09:30 is 30 minutes.
+- A window may pass midnight if both dates are shooting dates. It's then listed under each.
+- On a day when the clocks change, each time has its zone's abbreviation. The zones' rules are built
+  into the program, so a change in the law needs a new build.
+- Bearings and heights are rounded to 0.01°. Two different heights at one bearing are a mistake.
+- Names of sites, cameras, fields and columns ignore case. A camera's name can't have a comma.
+- `back`, `backlight`, `sidelight` and `open shade` are accepted as lights too.
+- Each scene is planned alone, so two scenes may be offered the same time.
+- Every site gets a card, even if it has no scenes or no readings. A scene's site needs a camera.
+- A card is named after its site's letters and digits. Two sites with the same card name are a
+  mistake, so a site can't be spread over two surveys.
+- A run replaces its own cards, each in one piece, and leaves any other file in the folder alone.
+- Only the first mistake is reported.
