@@ -12,7 +12,7 @@ That writes cards/mill-yard.html and cards/heath-ridge.html, and prints a line f
 camera, such as:
 
     12 The letter    Bench  behind for 45 min  6 windows, up to 3 h 49 min
-    13 Picnic        Bench  shade for 2 h      no window: the light lasts 18 min at most
+    13 Picnic        Bench  shade for 2 h      no window: the light is certain for only 18 min
     15 Walking home  Path   behind for 30 min  no window: the skyline isn't measured where it matters
 
 You can give several surveys, and any dates from 2000 to 2099. It exits with 0 if the cards were

@@ -165,8 +165,7 @@ fn footer(site: Site) -> Html {
     side is 45° to 135° from it. Both need a sun below {angles.label(windows.highest_sun)}. In open
     shade, the sun is up but behind the skyline. Between readings up to
     {angles.label(site.skyline.max_gap)} apart, the skyline is taken to stay between their two
-    heights, and a wider gap is unknown. A window ends as its last time begins. Clouds aren't
-    forecast.</footer>
+    heights, and a wider gap is unknown. Clouds aren't forecast.</footer>
     """
 }
 

@@ -14,13 +14,13 @@ test "the example in the README" with scenarios {
   summary = """
     Mill Yard (mill-yard.html)
       4 Mara arrives  Gate          behind for 1 h 30 min  6 windows, up to 5 h 19 min
-      7 The handover  Gate          side for 1 h           no window: the light lasts 39 min at most
+      7 The handover  Gate          side for 1 h           no window: the light is certain for only 39 min
       7 The handover  Loading door  side for 1 h           12 windows, up to 5 h 17 min
       9 Close-ups     Loading door  shade for 2 h          6 windows, up to 4 h 4 min
 
     Heath Ridge (heath-ridge.html)
       12 The letter    Bench  behind for 45 min  6 windows, up to 3 h 49 min
-      13 Picnic        Bench  shade for 2 h      no window: the light lasts 18 min at most
+      13 Picnic        Bench  shade for 2 h      no window: the light is certain for only 18 min
       15 Walking home  Path   behind for 30 min  no window: the skyline isn't measured where it matters
 
     """
@@ -75,7 +75,7 @@ test "a card has its own site's windows, and says why a scene has none" with sce
     expect not yard.contains("Picnic") and not yard.contains("<small>unknown</small>")
 
     ridge = card_called("heath-ridge")
-    expect ridge.contains("no window: the light lasts 18 min at most")
+    expect ridge.contains("no window: the light is certain for only 18 min")
     expect ridge.contains("<small>unknown</small>")
     expect ridge.contains("unknown clockwise from 210° to 20°.")
   })

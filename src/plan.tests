@@ -63,7 +63,7 @@ test "a date that the clocks skipped is empty" {
 test "the verdict says why there's no window" {
   (place, scene, expected) = each(
     ("-89, 0", "shade, 1440", "1 window, up to 24 h"),
-    ("-89, 0", "shade, 1441", "no window: the light lasts 24 h at most"),
+    ("-89, 0", "shade, 1441", "no window: the light is certain for only 24 h"),
     ("89, 0", "shade, 1", "no window: this light never comes on these dates"),
     ("-90, 0", "side, 1", "no window: this light never comes on these dates"),
   )

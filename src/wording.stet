@@ -37,7 +37,7 @@ pub fn verdict(offer: Offer) -> Text {
   }
 
   if offer.longest > 0 {
-    return "no window: the light lasts {length(offer.longest)} at most"
+    return "no window: the light is certain for only {length(offer.longest)}"
   }
 
   if offer.unknown > 0 {
