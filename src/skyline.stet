@@ -85,6 +85,9 @@ pub fn Skyline.sunlight(self, sun: Patch) -> Sunlight {
 
   var is_above = true, is_below = true
   for i in 0..@readings.size {
+    invariant if is_above { @stretches_are_below(sun, i) }
+    invariant if is_below { @stretches_are_above(sun, i) }
+
     stretch = @stretch_after(i)
     if not stretch.arc.overlaps(sun.arc) { continue }
     if not stretch.is_measured { return :unknown }
@@ -92,17 +95,7 @@ pub fn Skyline.sunlight(self, sun: Patch) -> Sunlight {
     if sun.top >= stretch.low { is_below = false }
   }
 
-  prove every bearing: Bearing {
-    if sun.arc.has(bearing) {
-      spec i = @reading_before(bearing)
-      @is_measured_by(bearing, @readings[i], @next_reading(i))
-        and (not is_above or sun.bottom > @stretch_after(i).high)
-        and (not is_below or sun.top < @stretch_after(i).low)
-    }
-  } by {
-    stretch_is_between_neighbors(self, bearing)
-  }
-
+  proof stretches_cover_the_sun(self, sun)
   if is_above { :direct } else if is_below { :blocked } else { :uncertain }
 }
 
@@ -138,6 +131,41 @@ pub spec fn Skyline.hides(self, sun: Patch) -> Bool {
         }
       }
     }
+  }
+}
+
+// Whether, of the first `count` stretches, each one that the sun passes is measured and below it.
+spec fn Skyline.stretches_are_below(self, sun: Patch, count: Int) -> Bool {
+  every i in 0..min(count, @readings.size) {
+    stretch = @stretch_after(i)
+    if stretch.arc.overlaps(sun.arc) { stretch.is_measured and stretch.high < sun.bottom }
+  }
+}
+
+spec fn Skyline.stretches_are_above(self, sun: Patch, count: Int) -> Bool {
+  every i in 0..min(count, @readings.size) {
+    stretch = @stretch_after(i)
+    if stretch.arc.overlaps(sun.arc) { stretch.is_measured and sun.top < stretch.low }
+  }
+}
+
+// What holds for each stretch holds for each bearing, since every bearing is in a stretch.
+proof fn stretches_cover_the_sun(skyline: Skyline, sun: Patch) {
+  require not skyline.readings.is_empty()
+
+  spec count = skyline.readings.size
+  claim if skyline.stretches_are_below(sun, count) { skyline.is_cleared_by(sun) }
+  claim if skyline.stretches_are_above(sun, count) { skyline.hides(sun) }
+
+  prove every bearing: Bearing {
+    spec i = skyline.reading_before(bearing)
+    0 <= i < count
+      and (if sun.arc.has(bearing) { skyline.stretch_after(i).arc.overlaps(sun.arc) })
+      and if skyline.stretch_after(i).is_measured {
+        skyline.is_measured_by(bearing, skyline.readings[i], skyline.next_reading(i))
+      }
+  } by {
+    stretch_is_between_neighbors(skyline, bearing)
   }
 }
 
