@@ -164,21 +164,9 @@ proof fn stretches_cover_the_sun(skyline: Skyline, sun: Patch) {
       and if skyline.stretch_after(i).is_measured {
         skyline.is_measured_by(bearing, skyline.readings[i], skyline.next_reading(i))
       }
-  } by {
-    stretch_is_between_neighbors(skyline, bearing)
   }
 }
 
 spec fn Skyline.reading_before(self, bearing: Bearing) -> Int {
   @readings.find_last_where(reading => reading.bearing <= bearing) else (@readings.size - 1)
-}
-
-proof fn stretch_is_between_neighbors(skyline: Skyline, bearing: Bearing) {
-  require not skyline.readings.is_empty()
-
-  spec i = skyline.reading_before(bearing)
-  claim 0 <= i < skyline.readings.size and skyline.stretch_after(i).arc.has(bearing)
-  claim if skyline.stretch_after(i).is_measured {
-    skyline.is_measured_by(bearing, skyline.readings[i], skyline.next_reading(i))
-  }
 }

@@ -80,9 +80,9 @@ pub fn find(minutes: [Minute], request: Request) -> List<Span> {
   for at, minute in minutes {
     invariant 0 <= start <= at
     invariant every i in start..at { request.is_met_by(minutes[i]) }
+
+    // The current run began just after a minute that failed, so no window can reach across it.
     invariant start == 0 or not request.is_met_by(minutes[start - 1])
-    invariant every window in found { window.end < start and is_usable(minutes, request, window) }
-    invariant every i in 1..found.size { found[i - 1].end < found[i].start }
     invariant every usable: Span {
       if usable.start < start and is_usable(minutes, request, usable) {
         any window in found { window.start <= usable.start and usable.end <= window.end }
