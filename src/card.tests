@@ -1,0 +1,118 @@
+import html
+import ./samples { between, equinox, hours, plan_of, wall }
+import ./track { Spell }
+
+// Returns the words that a reader sees outside the drawings, with a | where a line or a cell ends.
+fn words(source: Str) -> Text {
+  var seen = "", is_drawing = false
+  for piece in source.split('<') {
+    (tag, text) = piece.cut('>')
+    if tag.starts_with("svg") or tag == "/svg" { is_drawing = tag != "/svg" }
+    if tag is "/div" | "/p" | "/h3" | "/th" | "/td" | "/li" { seen.push('|') }
+    if not is_drawing { seen.add(html.unescape(text else "")) }
+  }
+
+  seen.split('|').map(part => part.words().list().join(" ")).filter(part => part != "").join(" | ")
+}
+
+// Returns what a finished card says under a heading.
+fn under(heading: Str, plan: Plan) -> Text {
+  rest = page(plan).text().cut_text("<h2>{heading}</h2>").1 else panic("no such heading")
+  words(rest.cut_text("<h2>").0.cut_text("<footer>").0)
+}
+
+test "a day lists each time under its own sunlight, and under no other" {
+  spells = [
+    (0, 5, Sunlight.down),
+    (5, 7, :blocked),
+    (7, 8, :uncertain),
+    (8, 11, :direct),
+    (11, 12, :unknown),
+    (12, 14, :blocked),
+    (14, 15, :uncertain),
+    (15, 17, :direct),
+    (17, 20, :unknown),
+    (20, 24, :down),
+  ].map(((start, end, sunlight)) => Spell { period: hours(start, end), sunlight })
+
+  plan = plan_of(wall)
+  expect words(day_row(plan.site.zone, Day { ..plan.days[0], spells }).text())
+    == [
+      "Sat 20 Mar 2027",
+      "direct sun 08:00–11:00, 15:00–17:00",
+      "shade 05:00–07:00, 12:00–14:00",
+      "too close to call 07:00–08:00, 14:00–15:00",
+      "unknown 11:00–12:00, 17:00–20:00",
+    ].join(" | ")
+}
+
+test "a card's direct sun starts only once the sun has cleared the wall" {
+  expect under("The sun, day by day", plan_of(wall))
+    == "Sat 20 Mar 2027 | direct sun 08:09–12:00"
+      + " | shade 06:08–08:05 | too close to call 08:05–08:09 | unknown 12:00–18:07"
+}
+
+test "a card has a row for each date, even in the polar night" {
+  plan = plan_of("position: 89, 0\ntime zone: UTC", "2027-12-21,2027-06-20..2027-06-21")
+  expect under("The sun, day by day", plan)
+    == "Sun 20 Jun 2027 | unknown 00:00–24:00"
+      + " | Mon 21 Jun 2027 | unknown 00:00–24:00"
+      + " | Tue 21 Dec 2027 | the sun doesn't clear the horizon"
+}
+
+test "a card names every gap that wasn't measured, and nothing that was" {
+  (bearings, max_gap, expected) = each<(List<Int>, Int, Str)>(
+    ([], 45, "There are too few, so every direction is unknown."),
+    ([90], 179, "There are too few, so every direction is unknown."),
+    ([0, 120, 240], 120, "They go all the way around."),
+    ([70, 110], 45, "It's unknown clockwise from 110° to 70°."),
+    ([0, 180], 179, "It's unknown clockwise from 0° to 180°, and from 180° to 0°."),
+    (
+      [10, 55, 101, 120, 200, 245, 290],
+      45,
+      "It's unknown clockwise from 55° to 101°, and from 120° to 200°, and from 290° to 10°.",
+    ),
+  )
+  readings = bearings.map(bearing => "skyline: {bearing}, 10\n").join("")
+  card = page(plan_of("position: 0, 0\ntime zone: UTC\nmax gap: {max_gap}\n{readings}")).text()
+  expect between(card, "Each small dot is a reading. ", "</p>").map(html.unescape) == [expected]
+  expect card.contains("readings up to\n{max_gap}° apart")
+}
+
+test "each scene has its own request, windows and doubts" {
+  plan = plan_of(
+    wall + "camera: East, 90\ncamera: West, 270",
+    "{equinox},2027-06-21",
+    "1,S,East,behind,30\n2,S,West,shade,60\n3,S,West,behind,30",
+  )
+
+  // In June the sun passes north of the wall, so all 12 hours of it are unknown.
+  expect under("Usable windows", plan)
+    == [
+      "1 — East | Needs light from behind for 30 min. The camera faces 90°.",
+      "Sat 20 Mar 2027 | 08:09–10:06 (1 h 57 min) | Mon 21 Jun 2027 | no window",
+      "Left out over all dates: 4 h 14 min with the sun in a direction that wasn't measured.",
+      "Left out over all dates: 4 min with the sun too close to the skyline to call.",
+      "2 — West | Needs open shade for 1 h. The camera faces 270°.",
+      "Sat 20 Mar 2027 | 06:08–08:05 (1 h 57 min) | Mon 21 Jun 2027 | no window",
+      "Left out over all dates: 18 h 7 min with the sun in a direction that wasn't measured.",
+      "Left out over all dates: 4 min with the sun too close to the skyline to call.",
+      "3 — West | Needs light from behind for 30 min. The camera faces 270°.",
+      "There's no window: the skyline isn't measured where it matters.",
+      "Left out over all dates: 8 h 11 min with the sun in a direction that wasn't measured.",
+    ].join(" | ")
+}
+
+test "a card says where its site is, and which way each camera truly faces" {
+  lines = "position: -33.87, 151.21\ntime zone: Australia/Sydney\ndeclination: 12.5\n"
+    + "camera: Quay, 350\ncamera: Steps, 100"
+  plan = plan_of(lines, "2027-01-08,2027-03-20,2027-06-21")
+  expect words(facts(plan.site).text())
+    == "33.87° S, 151.21° E. Times are local (Australia/Sydney). Bearings are from true north."
+      + " The scout's were corrected for a declination of 12.5° E."
+  expect words(diagrams(plan).text()).starts_with(
+    "Cameras | Quay, facing 2.5° | Steps, facing 112.5° | Sun"
+      + " | Its path is drawn for Mon 21 Jun 2027, and dashed for Fri 8 Jan 2027."
+  )
+  expect under("Usable windows", plan) == "No scene is set here."
+}
