@@ -1,10 +1,9 @@
-import ./dates { Dates }
-import ./plan as plans
-import ./survey
+import time
+import ./card
+import ./samples { between, plan_of }
 
 fn plan_with(lines: Str, dates: Str = "2027-06-21") -> Plan {
-  site = survey.read("site: S\nposition: 51.5, 0\ntime zone: UTC\n{lines}")[0].1
-  plans.for_site(site, [], Dates.read(dates) else panic("those are dates"))
+  plan_of("position: 51.5, 0\ntime zone: UTC\n{lines}", dates)
 }
 
 test "the overhead view is a map, with east on the right" {
@@ -37,4 +36,199 @@ test "the paths that are drawn are the outermost ones" {
   year = plan_with("", "2027-01-01..2027-12-31")
   expect outermost_days(year).map(day => "{day.date}") == ["2027-06-21", "2027-12-22"]
   expect outermost_days(plan_with("")).size == 1
+}
+
+// The rest reads the diagrams on a finished card, and works back from the page to the sky.
+
+data Diagram { view: View, svg: Text }
+
+// A place in the sky, in degrees.
+data Spot { bearing: F64, height: F64 }
+
+const london = "position: 51.5, 0\ntime zone: Europe/London\n"
+const sydney = "position: -33.87, 151.21\ntime zone: Australia/Sydney\n"
+const svalbard = "position: 78.2, 15.6\ntime zone: Arctic/Longyearbyen\n"
+
+// The panorama starts at north, or at south in the southern hemisphere.
+fn diagrams_of(plan: Plan) -> List<Diagram> {
+  svgs = between(card.page(plan).text(), `role="img"`, "</svg>")
+  left_edge = if plan.site.place.latitude < 0.0 { 180_00 } else { 0 }
+  [Diagram { view: :panorama(left_edge), svg: svgs[0] }, Diagram { view: :overhead, svg: svgs[1] }]
+}
+
+fn Diagram.spot(self, at: Point) -> Spot {
+  match @view {
+    :panorama(edge) => Spot {
+      bearing: F64(edge / 100) + (at.x - 35.0) / 2.5,
+      height: (285.0 - at.y) / 3.0,
+    }
+    :overhead => Spot {
+      bearing: (at.x - 240.0).atan2(240.0 - at.y).to_degrees(),
+      height: 90.0 - (at.x - 240.0).hypot(at.y - 240.0) / 2.2,
+    }
+  }
+}
+
+// The page has tenths of a pixel, which are a few hundredths of a degree. On the map, bearings
+// crowd together toward the center.
+fn Spot.is_at(self, bearing: Int, height: Int) -> Bool {
+  turn = (@bearing - F64(bearing) / 100.0 + 180.0).floor_mod(360.0) - 180.0
+  turn.abs() * (1.0 - @height / 90.0) < 0.1 and (@height - F64(height) / 100.0).abs() < 0.1
+}
+
+fn attribute(tag: Str, name: Str) -> Text { between(tag, " {name}='", "'")[0] }
+
+fn point_of(x: Str, y: Str) -> Point {
+  Point { x: x.to_float() else panic("not a number"), y: y.to_float() else panic("not a number") }
+}
+
+fn points_in(text: Str) -> List<Point> {
+  text.replace("M", " ").replace("L", " ").words().map(pair => {
+    (x, y) = pair.cut(',')
+    point_of(x, y else "")
+  })
+}
+
+// Returns the words that are written in this color, and where each is centered.
+fn Diagram.labels(self, fill: Str) -> List<(Text, Spot)> {
+  between(@svg, "<text", "</text>").filter(tag => attribute(tag, "fill") == fill).map(tag => {
+    at = point_of(attribute(tag, "x"), attribute(tag, "y"))
+    (Text(tag.cut('>').1 else ""), @spot(Point { ..at, y: at.y - 4.0 }))
+  })
+}
+
+fn Diagram.dots(self, fill: Str) -> List<Spot> {
+  found = between(@svg, "<circle", "/>").filter(tag => attribute(tag, "fill") == fill)
+  found.map(tag => @spot(point_of(attribute(tag, "cx"), attribute(tag, "cy"))))
+}
+
+test "the compass points and the heights are labeled where they are" {
+  for diagram in diagrams_of(plan_of(each(london, sydney))) {
+    labels = diagram.labels(ink)
+    for index, name in ["N", "NE", "E", "SE", "S", "SW", "W", "NW"] {
+      text: Text = if diagram.view is :overhead { name } else { "{name} {45 * index}°" }
+      expect labels.any(((shown, spot)) => shown == text and spot.is_at(45_00 * index, -13_00))
+    }
+
+    for height in [30, 60] {
+      expect labels.any(
+        ((shown, spot)) => shown == "{height}°" and spot.height.round() == F64(height)
+      )
+    }
+  }
+}
+
+test "each reading and each camera is drawn at its own bearing" {
+  lines = "skyline: 100, 25\nskyline: 250, 40\nskyline: 300, -2\ncamera: A, 290\ncamera: B, 20"
+  for diagram in diagrams_of(plan_of(each(london, sydney) + lines, "2027-06-21")) {
+    dots = diagram.dots(ink)
+    expect dots.size == 3
+    expect dots[0].is_at(100_00, 25_00)
+      and dots[1].is_at(250_00, 40_00)
+      and dots[2].is_at(300_00, 0)
+
+    labels = diagram.labels("#fff")
+    expect labels.any(((shown, spot)) => shown == "1" and spot.is_at(290_00, -4_00))
+    expect labels.any(((shown, spot)) => shown == "2" and spot.is_at(20_00, -4_00))
+  }
+}
+
+test "a path follows the sun for as long as it's up, and December's is the dashed one" {
+  plan = plan_of(each(london, sydney, svalbard), "2027-06-21,2027-12-21")
+  for diagram in diagrams_of(plan) {
+    paths = between(diagram.svg, "<path", "/>")
+    expect paths.map(path => attribute(path, "stroke-dasharray")) == ["none", "6 4"]
+    for index, day in plan.days {
+      suns = List.filled_by(481, i => sun.position(plan.site.place, day.period.start + 3m * i))
+      risen = suns.filter(position => position.height >= 0)
+      drawn = points_in(attribute(paths[index], "d"))
+      expect drawn.size == risen.size
+      for i, point in drawn {
+        expect diagram.spot(point).is_at(risen[i].bearing, risen[i].height)
+      }
+    }
+  }
+}
+
+test "a path is one line, except where it crosses the panorama's edge" {
+  (place, expected) = each((london, [1, 1]), (sydney, [1, 1]), (svalbard, [2, 1]))
+  diagrams = diagrams_of(plan_of(place, "2027-06-21"))
+  expect diagrams.map(diagram => between(diagram.svg, "<path d='", "'")[0].count("M")) == expected
+}
+
+test "an hour is marked where the sun is when the site's clocks show it" {
+  (place, offset, first, last) = each((london, "+01:00", 5, 21), (sydney, "+10:00", 8, 16))
+  plan = plan_of(place, "2027-06-21")
+  for diagram in diagrams_of(plan) {
+    marks = diagram.labels("#fff").filter(((shown, _)) => shown != "unknown")
+    expect marks.size == last - first + 1
+    for index, (shown, spot) in marks {
+      moment =
+        time.parse("2027-06-21T{(first + index).zero_pad(2)}:00:00{offset}") else panic("a time")
+      position = sun.position(plan.site.place, moment)
+      expect shown == "{first + index}" and spot.is_at(position.bearing, position.height)
+    }
+  }
+}
+
+// Returns the color of the uppermost area that a point is in.
+fn color_at(areas: [(List<Point>, Text)], at: Point) -> Text? {
+  found = areas.last_where(((outline, _)) => {
+    var is_inside = false
+    for i, a in outline {
+      b = outline[(i + 1) % outline.size]
+      is_level = (a.y > at.y) != (b.y > at.y)
+      if is_level and at.x < a.x + (b.x - a.x) * (at.y - a.y) / (b.y - a.y) {
+        is_inside = not is_inside
+      }
+    }
+
+    is_inside
+  })
+
+  found.map(((_, fill)) => fill)
+}
+
+type Sector = Int where 0 <= it < 12
+type Level = Int where -1 <= it <= 4
+
+test "all over the sky, the color is what the readings on either side say" (
+  survey_lines: List<(Sector, Level)>,
+  max_gap: Sector,
+  is_south: Bool,
+) {
+  // No reading is on a panorama's edge, so a stretch always crosses it.
+  heights = Map.of(survey_lines, ((sector, level)) => (30 * sector + 10, 20 * level))
+  lines = heights.map((bearing, height) => "skyline: {bearing}, {height}\n").join("")
+  plan = plan_of("{if is_south { sydney } else { london }}max gap: {15 * max_gap}\n{lines}")
+  for diagram in diagrams_of(plan) {
+    areas = between(diagram.svg, "<polygon", "/>").map(tag => {
+      (points_in(attribute(tag, "points")), attribute(tag, "fill"))
+    })
+
+    for bearing in 5..360 by 10 {
+      for height in 5..90 by 20 {
+        expect color_at(areas, diagram.view.point(bearing * 100, height * 100))
+          == plain_color(heights, 15 * max_gap, bearing, height)
+      }
+    }
+  }
+}
+
+// Takes whole degrees, and a bearing that has no reading.
+fn plain_color(heights: Map<Int, Int>, max_gap: Int, bearing: Int, height: Int) -> Text {
+  bearings = heights.keys()
+  left = bearings.min_by(other => (bearing - other).floor_mod(360)) else return color(:unknown)
+  right = bearings.min_by(other => (other - bearing).floor_mod(360)) else return color(:unknown)
+  if left == right or (right - left).floor_mod(360) > max_gap { return color(:unknown) }
+  if height > max(heights[left], heights[right]) { return sky_color }
+  color(if height < min(heights[left], heights[right]) { :blocked } else { :uncertain })
+}
+
+test "each wide gap has a sign in its middle" {
+  lines = "skyline: 10, 5\nskyline: 50, 5\nskyline: 200, 5\nskyline: 230, 5"
+  for diagram in diagrams_of(plan_of(each(london, sydney) + lines)) {
+    signs = diagram.labels("#fff").filter(((shown, _)) => shown == "unknown")
+    expect signs.size == 2 and signs[0].1.is_at(125_00, 48_00) and signs[1].1.is_at(300_00, 48_00)
+  }
 }
