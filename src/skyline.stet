@@ -1,5 +1,5 @@
 // What a scout's readings say about the skyline, and whether it hides the sun.
-import ./angles { Arc, Bearing, Height, clockwise, full_turn, half_turn }
+import ./angles { Arc, Bearing, Height, clockwise, full_turn, half_turn, right_angle }
 import ./sun { Patch }
 
 pub data Reading { bearing: Bearing, height: Height }
@@ -42,13 +42,27 @@ pub fn Skyline.add(edit self, reading: Reading) -> Bool {
 
 // Returns the stretches in order, all the way around.
 pub fn Skyline.stretches(self) -> List<Stretch> {
+  // The cards show these, so an unmeasured direction has to be in one that says so, and in no
+  // other.
+  claim every bearing: Bearing {
+    any stretch in result { stretch.arc.has(bearing) }
+  }
+
+  claim every stretch in result {
+    every bearing: Bearing {
+      if stretch.is_measured and stretch.arc.has(bearing) { @measures(bearing) }
+    }
+  }
+
   if @readings.is_empty() {
     return [
       Stretch { arc: Arc { start: 0, width: full_turn }, low: 0, high: 0, is_measured: false },
     ]
   }
 
-  List.filled_by(@readings.size, i => @stretch_after(i))
+  stretches = List.filled_by(@readings.size, i => @stretch_after(i))
+  prove every bearing: Bearing { stretches[@reading_before(bearing)].arc.has(bearing) }
+  stretches
 }
 
 fn Skyline.next_reading(self, i: Size) -> Reading {
@@ -80,6 +94,24 @@ pub fn Skyline.sunlight(self, sun: Patch) -> Sunlight {
     if result == :direct and sun.arc.has(reading.bearing) { reading.height < sun.bottom }
   }
 
+  // A sun that's in an unmeasured direction is unknown, and not just too close to call.
+  claim every bearing: Bearing {
+    if sun.bottom >= 0 and sun.arc.has(bearing) and not @measures(bearing) { result == :unknown }
+  }
+
+  // Nothing is left in doubt that the readings settle.
+  claim if sun.bottom >= 0 and @stays_within(sun.arc, -right_angle, right_angle) {
+    result != :unknown
+  }
+
+  claim if sun.bottom >= 0 and @stays_within(sun.arc, -right_angle, sun.bottom - 1) {
+    result == :direct
+  }
+
+  claim if sun.bottom >= 0 and @stays_within(sun.arc, sun.top + 1, right_angle) {
+    result == :blocked
+  }
+
   if sun.bottom < 0 { return :down }
   if @readings.is_empty() { return :unknown }
 
@@ -87,9 +119,13 @@ pub fn Skyline.sunlight(self, sun: Patch) -> Sunlight {
   for i in 0..@readings.size {
     invariant if is_above { @stretches_are_below(sun, i) }
     invariant if is_below { @stretches_are_above(sun, i) }
+    invariant @stretches_are_measured(sun, i)
+    invariant if @stays_within(sun.arc, -right_angle, sun.bottom - 1) { is_above }
+    invariant if @stays_within(sun.arc, sun.top + 1, right_angle) { is_below }
 
     stretch = @stretch_after(i)
     if not stretch.arc.overlaps(sun.arc) { continue }
+    proof stretch_is_within(self, sun.arc, i)
     if not stretch.is_measured { return :unknown }
     if sun.bottom <= stretch.high { is_above = false }
     if sun.top >= stretch.low { is_below = false }
@@ -101,12 +137,41 @@ pub fn Skyline.sunlight(self, sun: Patch) -> Sunlight {
 
 // The rest says what "direct" and "blocked" mean, in terms of the readings alone.
 
-// Whether the two readings are on either side of the bearing, with no other between them, and close
-// enough together for it to count as measured.
+pub spec fn gap_between(left: Reading, right: Reading) -> Int {
+  (right.bearing - left.bearing).floor_mod(full_turn)
+}
+
+// Whether these are two readings on either side of the bearing, with no other between them.
+pub spec fn Skyline.is_flanked_by(self, bearing: Bearing, left: Reading, right: Reading) -> Bool {
+  gap = gap_between(left, right)
+  gap > 0
+    and (bearing - left.bearing).floor_mod(full_turn) <= gap
+    and every other in @readings { not (0 < gap_between(left, other) < gap) }
+}
+
+// Whether they're also close enough together for the bearing to count as measured.
 pub spec fn Skyline.is_measured_by(self, bearing: Bearing, left: Reading, right: Reading) -> Bool {
-  gap = (right.bearing - left.bearing).floor_mod(full_turn)
-  (bearing - left.bearing).floor_mod(full_turn) <= gap <= @max_gap and every other in @readings {
-    not (0 < (other.bearing - left.bearing).floor_mod(full_turn) < gap)
+  @is_flanked_by(bearing, left, right) and gap_between(left, right) <= @max_gap
+}
+
+pub spec fn Skyline.measures(self, bearing: Bearing) -> Bool {
+  any left in @readings {
+    any right in @readings { @is_measured_by(bearing, left, right) }
+  }
+}
+
+// Whether the readings that flank any part of the arc are joined, and are from `low` to `high`.
+pub spec fn Skyline.stays_within(self, arc: Arc, low: Int, high: Int) -> Bool {
+  @readings.size >= 2 and every bearing: Bearing {
+    every left in @readings {
+      every right in @readings {
+        if arc.has(bearing) and @is_flanked_by(bearing, left, right) {
+          gap_between(left, right) <= @max_gap
+            and low <= left.height <= high
+            and low <= right.height <= high
+        }
+      }
+    }
   }
 }
 
@@ -149,6 +214,33 @@ spec fn Skyline.stretches_are_above(self, sun: Patch, count: Int) -> Bool {
   }
 }
 
+spec fn Skyline.stretches_are_measured(self, sun: Patch, count: Int) -> Bool {
+  every i in 0..min(count, @readings.size) {
+    stretch = @stretch_after(i)
+    if stretch.arc.overlaps(sun.arc) { stretch.is_measured }
+  }
+}
+
+// A stretch that touches an arc is between two readings that flank a part of it.
+proof fn stretch_is_within(skyline: Skyline, arc: Arc, i: Size) {
+  require i < skyline.readings.size and skyline.stretch_after(i).arc.overlaps(arc)
+
+  spec stretch = skyline.stretch_after(i)
+  claim every low: Int {
+    every high: Int {
+      if skyline.stays_within(arc, low, high) {
+        stretch.is_measured and low <= stretch.low and stretch.high <= high
+      }
+    }
+  }
+
+  spec shared = if arc.has(stretch.arc.start) { stretch.arc.start } else { arc.start }
+  prove arc.has(shared)
+  prove if skyline.readings.size >= 2 {
+    skyline.is_flanked_by(shared, skyline.readings[i], skyline.next_reading(i))
+  }
+}
+
 // What holds for each stretch holds for each bearing, since every bearing is in a stretch.
 proof fn stretches_cover_the_sun(skyline: Skyline, sun: Patch) {
   require not skyline.readings.is_empty()
@@ -156,6 +248,11 @@ proof fn stretches_cover_the_sun(skyline: Skyline, sun: Patch) {
   spec count = skyline.readings.size
   claim if skyline.stretches_are_below(sun, count) { skyline.is_cleared_by(sun) }
   claim if skyline.stretches_are_above(sun, count) { skyline.hides(sun) }
+  claim if skyline.stretches_are_measured(sun, count) {
+    every bearing: Bearing {
+      if sun.arc.has(bearing) { skyline.measures(bearing) }
+    }
+  }
 
   prove every bearing: Bearing {
     spec i = skyline.reading_before(bearing)

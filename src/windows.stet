@@ -26,9 +26,17 @@ pub const highest_sun = 60 * degree
 
 // Whether the sun is where the request needs it, whatever the skyline does.
 pub fn Request.suits(self, sun: Patch) -> Bool {
+  claim result == @is_placed(sun)
+
   // These are measured clockwise from the way that the camera faces.
   first = angles.clockwise(@facing, sun.arc.start)
   last = first + sun.arc.width
+
+  // An arc that starts in the right place and goes too far has a bearing just past an edge.
+  proof bearing_counts(self, sun, sun.arc.start)
+  proof bearing_counts(self, sun, angles.bearing_of(@facing + 45_01))
+  proof bearing_counts(self, sun, angles.bearing_of(@facing + 135_01))
+  proof bearing_counts(self, sun, angles.bearing_of(@facing + 315_01))
   is_within = match @light {
     :behind => last <= 45 * degree or (315 * degree <= first and last <= 405 * degree)
     :side => (45 * degree <= first and last <= 135 * degree)
@@ -44,15 +52,11 @@ pub fn Request.is_met_by(self, minute: Minute) -> Bool {
     minute.sunlight == if @light == :shade { :blocked } else { :direct }
   }
 
-  claim if result and @light != :shade { minute.sun.top <= 60_00 }
-  claim every bearing: Bearing {
-    if result and minute.sun.arc.has(bearing) {
-      match @light {
-        :behind => angles.between(@facing, bearing) <= 45_00
-        :side => 45_00 <= angles.between(@facing, bearing) <= 135_00
-        :shade => true
-      }
-    }
+  claim if result { @is_placed(minute.sun) }
+
+  // No minute that has the light is turned down.
+  claim if minute.sunlight == (if @light == :shade { :blocked } else { :direct }) {
+    if @is_placed(minute.sun) { result }
   }
 
   match minute.sunlight {
@@ -102,4 +106,23 @@ pub spec fn is_usable(minutes: [Minute], request: Request, span: Span) -> Bool {
   span.end <= minutes.size
     and span.end - span.start >= request.minutes
     and every i in span.start..span.end { request.is_met_by(minutes[i]) }
+}
+
+// Whether all of the patch is where README.md's table of lights says.
+pub spec fn Request.is_placed(self, sun: Patch) -> Bool {
+  (@light == :shade or sun.top <= 60_00) and every bearing: Bearing {
+    if sun.arc.has(bearing) { @allows(bearing) }
+  }
+}
+
+pub spec fn Request.allows(self, bearing: Bearing) -> Bool {
+  match @light {
+    :behind => angles.between(@facing, bearing) <= 45_00
+    :side => 45_00 <= angles.between(@facing, bearing) <= 135_00
+    :shade => true
+  }
+}
+
+proof fn bearing_counts(request: Request, sun: Patch, bearing: Bearing) {
+  claim if request.is_placed(sun) and sun.arc.has(bearing) { request.allows(bearing) }
 }
