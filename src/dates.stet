@@ -2,11 +2,22 @@
 import time { Date }
 
 // Dates that follow one another, including both ends.
-pub data Run { first: Date, last: Date }
+pub data Run { first: Date, last: Date } where first <= last
 
 // The runs are in order, with at least one date between each and the next. So a window that passes
 // midnight is always inside one run.
 pub type Dates { pub readonly runs: List<Run> }
+  claim are_apart(@runs)
+
+pub spec fn are_apart(runs: [Run]) -> Bool {
+  every i in 0..runs.size {
+    every j in 0..i { runs[j].last.day_number() + 1 < runs[i].first.day_number() }
+  }
+}
+
+pub spec fn is_among(date: Date, runs: [Run]) -> Bool {
+  any run in runs { run.first <= date <= run.last }
+}
 
 pub Dates is Shown {
   fn text(self) -> Text { @runs.map(run => run.label()).join(",") }
@@ -46,8 +57,21 @@ fn read_date(text: Str) -> Date? {
 }
 
 fn merged(runs: [Run]) -> List<Run> {
+  claim are_apart(result)
+
+  // No date is added or lost.
+  claim every date: Date { is_among(date, result) == is_among(date, runs) }
+
   var joined = List<Run>()
-  for run in runs.sorted_by(run => run.first) {
+  sorted = runs.sorted_by(run => run.first)
+  for at, run in sorted {
+    invariant are_apart(joined)
+    invariant every earlier in joined {
+      every later in sorted[at..] { earlier.first <= later.first }
+    }
+
+    invariant every date: Date { is_among(date, joined) == is_among(date, sorted[..at]) }
+
     if edit joined.last() is some(previous) and run.first <= day_after(previous.last) {
       if run.last > previous.last { previous.last = run.last }
     } else {
