@@ -6,29 +6,56 @@ import ./windows { Minute, Request, Span }
 // The time from `start` up to, but not including, `end`.
 pub data Period { start: Moment, end: Moment }
 
-pub fn Period.minutes(self) -> Int { (@end - @start).seconds() / 60 }
+pub fn Period.minutes(self) -> Int {
+  claim if @start <= @end { result == (@end.micros() - @start.micros()) / 60_000_000 }
+
+  (@end - @start).seconds() / 60
+}
 
 pub fn Period.overlaps(self, other: Period) -> Bool { @start < other.end and other.start < @end }
 
 // A period in which the sunlight doesn't change.
 pub data Spell { period: Period, sunlight: Sunlight }
 
-pub type Track { skyline: Skyline, start: Moment, pub readonly minutes: List<Minute> }
+// Returns the sun and its light during the minute that begins at this moment.
+pub fn minute_at(place: Place, skyline: Skyline, start: Moment) -> Minute {
+  claim result.sun == sun.position(place, start + 30s).patch()
+  claim result.sunlight == skyline.sunlight(result.sun)
+
+  patch = sun.position(place, start + 30s).patch()
+  Minute { sun: patch, sunlight: skyline.sunlight(patch) }
+}
+
+pub type Track {
+  pub readonly place: Place,
+  pub readonly skyline: Skyline,
+  pub readonly period: Period,
+  pub readonly minutes: List<Minute>,
+}
+  claim @minutes.size == @period.minutes()
+  claim every i, minute in @minutes {
+    minute == minute_at(@place, @skyline, @period.start + 1m * i)
+  }
   claim every minute in @minutes { minute.sunlight == @skyline.sunlight(minute.sun) }
 
 pub fn Track.new(place: Place, skyline: Skyline, period: Period) -> Track {
-  claim result.skyline == skyline
+  claim identical(result.place, place) and result.skyline == skyline and result.period == period
 
-  minutes = List.filled_by(period.minutes(), i => {
-    patch = sun.position(place, period.start + 1m * i + 30s).patch()
-    Minute { sun: patch, sunlight: skyline.sunlight(patch) }
-  })
-
-  Track { skyline, start: period.start, minutes }
+  minutes = List.filled_by(period.minutes(), i => minute_at(place, skyline, period.start + 1m * i))
+  Track { place, skyline, period, minutes }
 }
 
 pub fn Track.find_windows(self, request: Request) -> List<Span> {
   claim every window in result { windows.is_usable(@minutes, request, window) }
+
+  // No usable time is left out, split between two windows or offered twice.
+  claim every usable: Span {
+    if windows.is_usable(@minutes, request, usable) {
+      any window in result { window.start <= usable.start and usable.end <= window.end }
+    }
+  }
+
+  claim every i in 1..result.size { result[i - 1].end < result[i].start }
 
   // Nobody is sent to shoot in the dark, in sun that a recorded building hides, or in a light that
   // depends on a direction that wasn't measured.
@@ -47,13 +74,59 @@ pub fn Track.find_windows(self, request: Request) -> List<Span> {
   windows.find(@minutes, request)
 }
 
+// Returns the same windows as times.
+pub fn Track.find_periods(self, request: Request) -> List<Period> {
+  claim every window in result {
+    window.is_part_of(@period) and is_usable(@place, @skyline, request, window)
+  }
+
+  claim every usable: Period {
+    if usable.is_part_of(@period) and is_usable(@place, @skyline, request, usable) {
+      any window in result { window.covers(usable) }
+    }
+  }
+
+  claim are_in_order(result)
+
+  spans = @find_windows(request)
+  periods = spans.map(span => @period_of(span))
+  prove every i, span in spans {
+    periods[i].is_part_of(@period) and is_usable(@place, @skyline, request, periods[i])
+  } by {
+    span_is_period(self, request, span, periods[i])
+  }
+
+  prove every usable: Period {
+    if usable.is_part_of(@period) and is_usable(@place, @skyline, request, usable) {
+      any window in periods { window.covers(usable) }
+    }
+  } by {
+    spec span = Span {
+      start: (usable.start.micros() - @period.start.micros()) / 60_000_000,
+      end: (usable.end.micros() - @period.start.micros()) / 60_000_000,
+    }
+
+    span_is_period(self, request, span, usable)
+    prove windows.is_usable(@minutes, request, span)
+    if spans.find_where(found => found.start <= span.start and span.end <= found.end) is some(i) {
+      prove periods[i].covers(usable)
+    }
+  }
+
+  prove every i in 0..spans.size {
+    every j in 0..i { spans[j].end < spans[i].start }
+  }
+
+  periods
+}
+
 pub fn Track.period_of(self, span: Span) -> Period {
-  Period { start: @start + 1m * span.start, end: @start + 1m * span.end }
+  Period { start: @period.start + 1m * span.start, end: @period.start + 1m * span.end }
 }
 
 // Divides a part of the track wherever its sunlight changes.
 pub fn Track.spells(self, period: Period) -> List<Spell> {
-  var at = Period { start: @start, end: period.start }.minutes(), spells = List<Spell>()
+  var at = Period { start: @period.start, end: period.start }.minutes(), spells = List<Spell>()
   for alike in @minutes[at..at + period.minutes()].chunks_by(minute => minute.sunlight) {
     span = Span { start: at, end: at + alike.size }
     spells.push(Spell { period: @period_of(span), sunlight: alike[0].sunlight })
@@ -61,4 +134,63 @@ pub fn Track.spells(self, period: Period) -> List<Spell> {
   }
 
   spells
+}
+
+pub spec fn Period.covers(self, inner: Period) -> Bool {
+  @start <= inner.start and inner.end <= @end
+}
+
+// Whether it's one or more of the other period's minutes.
+pub spec fn Period.is_part_of(self, whole: Period) -> Bool {
+  whole.covers(self)
+    and @start < @end
+    and (@start.micros() - whole.start.micros()) % 60_000_000 == 0
+    and (@end.micros() - whole.start.micros()) % 60_000_000 == 0
+}
+
+pub spec fn are_in_order(periods: [Period]) -> Bool {
+  every i in 0..periods.size {
+    periods[i].start < periods[i].end and every j in 0..i { periods[j].end <= periods[i].start }
+  }
+}
+
+// Whether the period is long enough, and every minute in it meets the request.
+pub spec fn is_usable(place: Place, skyline: Skyline, request: Request, period: Period) -> Bool {
+  period.minutes() >= request.minutes and every i in 0..period.minutes() {
+    request.is_met_by(minute_at(place, skyline, period.start + 1m * i))
+  }
+}
+
+proof fn span_is_period(track: Track, request: Request, span: Span, period: Period) {
+  require span.end <= track.minutes.size and period == track.period_of(span)
+
+  claim period.is_part_of(track.period)
+  claim is_usable(track.place, track.skyline, request, period)
+    == windows.is_usable(track.minutes, request, span)
+
+  prove period.minutes() == span.end - span.start
+  prove every i in 0..period.minutes() {
+    track.minutes[span.start + i] == minute_at(track.place, track.skyline, period.start + 1m * i)
+  }
+
+  prove if is_usable(track.place, track.skyline, request, period) {
+    every i in span.start..span.end { request.is_met_by(track.minutes[i]) }
+  } by {
+    prove every i in span.start..span.end { request.is_met_by(track.minutes[i]) } by {
+      minute_is_usable(track.place, track.skyline, request, period, i - span.start)
+      prove period.start + 1m * (i - span.start) == track.period.start + 1m * i
+    }
+  }
+}
+
+proof fn minute_is_usable(
+  place: Place,
+  skyline: Skyline,
+  request: Request,
+  period: Period,
+  i: Int,
+) {
+  require is_usable(place, skyline, request, period) and 0 <= i < period.minutes()
+
+  claim request.is_met_by(minute_at(place, skyline, period.start + 1m * i))
 }
