@@ -1,8 +1,11 @@
 // The possible shooting dates.
 import time { Date }
 
+// The sun's formulas are centered on 2000, and lose accuracy over the centuries.
+pub type ShootingDate = Date where 2000 <= it.year <= 2099
+
 // Dates that follow one another, including both ends.
-pub data Run { first: Date, last: Date } where first <= last
+pub data Run { first: ShootingDate, last: ShootingDate } where first <= last
 
 // The runs are in order, with at least one date between each and the next. So a window that passes
 // midnight is always inside one run.
@@ -50,11 +53,7 @@ fn read_run(text: Str) -> Run? {
   if first <= last { Run { first, last } } else { none }
 }
 
-// The sun's formulas are centered on 2000, and lose accuracy over the centuries.
-fn read_date(text: Str) -> Date? {
-  date = try Date.parse(text.trim())
-  if 2000 <= date.year <= 2099 { date } else { none }
-}
+fn read_date(text: Str) -> ShootingDate? { ShootingDate.of(try Date.parse(text.trim())) }
 
 fn merged(runs: [Run]) -> List<Run> {
   claim are_apart(result)

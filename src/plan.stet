@@ -1,33 +1,61 @@
 // Works out everything that goes on a site's card.
 import time { Date }
-import ./dates { Dates }
+import ./dates { Dates, Run }
 import ./scenes { Shot }
 import ./site { Site }
-import ./track { Period, Spell, Track }
+import ./track { Period, Spell, Track, are_in_order, is_usable, minute_at }
 import ./windows { Request }
 
 // A date at the site. It lasts 23 or 25 hours when the clocks change.
 pub data Day { date: Date, period: Period, spells: List<Spell> }
 
 // The windows for a shot, in order. The numbers are minutes, and explain why there are no more.
-pub data Offer {
-  shot: Shot,
-  windows: List<Period> = [],
-  longest: Int = 0,    // The longest run of the right light, even if it's too short.
-  unknown: Int = 0,    // The sun is well placed, but in a direction that wasn't measured.
-  uncertain: Int = 0,  // The sun is well placed, but too close to the skyline to call.
+pub type Offer {
+  pub readonly shot: Shot,
+  pub readonly windows: List<Period> = [],
+  pub readonly longest: Int = 0,    // The longest run of the right light, even if it's too short.
+  pub readonly unknown: Int = 0,    // The sun is well placed, but in an unmeasured direction.
+  pub readonly uncertain: Int = 0,  // The sun is well placed, but too close to the skyline to call.
 }
+  claim are_in_order(@windows)
 
-pub data Plan { site: Site, days: List<Day>, offers: List<Offer> }
+// Only `for_site` makes one, so its claims hold for every plan that's printed.
+pub type Plan {
+  pub readonly site: Site,
+  pub readonly days: List<Day>,
+  pub readonly offers: List<Offer>,
+}
 
 // Ignores the shots that are at other sites.
 pub fn for_site(site: Site, shots: [Shot], dates: Dates) -> Plan {
+  claim identical(result.site, site)
+  claim result.offers.map(offer => offer.shot) == shots.filter(shot => shot.site == site.name)
+  claim every offer in result.offers { offer.has_only_usable_time(site, dates.runs) }
+  claim every offer in result.offers { offer.has_all_usable_time(site, dates.runs) }
+
   var days = List<Day>()
-  var offers = shots.filter(shot => shot.site == site.name).map(shot => Offer { shot })
-  for run in dates.runs {
+  wanted = shots.filter(shot => shot.site == site.name)
+  var offers = wanted.map(shot => Offer { shot })
+  for at, run in dates.runs {
+    invariant offers.size == wanted.size
+    invariant every i, offer in offers {
+      offer.shot == wanted[i] and offer.is_done(site, dates.runs[..at])
+    }
+
     // One track covers the whole run, so that a window under the midnight sun isn't cut in two.
     track = Track(site.place, site.skyline, period_of(site, run.first, run.last))
-    for edit offer in offers { offer.search(track) }
+    proof runs_are_in_order(site, dates, at)
+    for i in 0..offers.size {
+      invariant offers.size == wanted.size
+      invariant every j, offer in offers { offer.shot == wanted[j] }
+      invariant every j in 0..i { offers[j].is_done(site, dates.runs[..at + 1]) }
+      invariant every j in i..offers.size { offers[j].is_done(site, dates.runs[..at]) }
+
+      spec before = offers[i]
+      offers[i].search(track)
+      proof one_more_run(site, dates.runs, at, track, before, offers[i])
+    }
+
     for date in run.dates() {
       period = period_of(site, date, date)
       days.push(Day { date, period, spells: track.spells(period) })
@@ -37,7 +65,20 @@ pub fn for_site(site: Site, shots: [Shot], dates: Dates) -> Plan {
   Plan { site, days, offers }
 }
 
+// Returns the time from when the site's clocks first show one date, until they pass the other.
 fn period_of(site: Site, first: Date, last: Date) -> Period {
+  claim if 2000 <= first.year <= 2099 {
+    site.zone.to_local(result.start).date >= first and every moment: Moment {
+      if moment < result.start { site.zone.to_local(moment).date < first }
+    }
+  }
+
+  claim if 2000 <= last.year <= 2099 {
+    site.zone.to_local(result.end).date > last and every moment: Moment {
+      if moment < result.end { site.zone.to_local(moment).date <= last }
+    }
+  }
+
   Period {
     start: site.zone.start_of_day(first),
     end: site.zone.start_of_day(dates.day_after(last)),
@@ -45,8 +86,12 @@ fn period_of(site: Site, first: Date, last: Date) -> Period {
 }
 
 fn Offer.search(edit self, track: Track) {
+  proved require every window in @windows { window.end <= track.period.start }
+
+  claim identical(@shot, old @shot) and @extends(old self, track)
+
   request = @shot.request
-  @windows.append(track.find_windows(request).map(span => track.period_of(span)))
+  @windows.append(track.find_periods(request))
   for span in track.find_windows(Request { ..request, minutes: 1 }) {
     @longest = max(@longest, span.minutes())
   }
@@ -61,6 +106,107 @@ fn Offer.search(edit self, track: Track) {
 
 // Returns the windows that are at least partly in this day.
 pub fn Offer.windows_in(self, day: Day) -> [Period] {
+  claim every window: Period {
+    result.has(window) == (@windows.has(window) and window.overlaps(day.period))
+  }
+
   later = @windows[@windows.partition_point(window => window.end <= day.period.start)..]
   later[..later.partition_point(window => window.start < day.period.end)]
+}
+
+// Each window is in a run of shooting dates, is long enough, and has the light in every minute.
+pub spec fn Offer.has_only_usable_time(self, site: Site, runs: [Run]) -> Bool {
+  every window in @windows {
+    is_usable(site.place, site.skyline, @shot.request, window)
+      and any run in runs { window.is_part_of(period_of(site, run.first, run.last)) }
+  }
+}
+
+// Any such time is offered, in one piece.
+pub spec fn Offer.has_all_usable_time(self, site: Site, runs: [Run]) -> Bool {
+  every run in runs {
+    every usable: Period {
+      if usable.is_part_of(period_of(site, run.first, run.last))
+          and is_usable(site.place, site.skyline, @shot.request, usable) {
+        any window in @windows { window.covers(usable) }
+      }
+    }
+  }
+}
+
+spec fn Offer.is_done(self, site: Site, runs: [Run]) -> Bool {
+  @has_only_usable_time(site, runs) and @has_all_usable_time(site, runs)
+}
+
+// Whether it has the earlier offer's windows, and then the track's.
+spec fn Offer.extends(self, earlier: Offer, track: Track) -> Bool {
+  (every window in earlier.windows { @windows.has(window) })
+    and (every window in @windows {
+      earlier.windows.has(window)
+        or (window.is_part_of(track.period)
+          and is_usable(track.place, track.skyline, @shot.request, window))
+    })
+    and every usable: Period {
+      if usable.is_part_of(track.period)
+          and is_usable(track.place, track.skyline, @shot.request, usable) {
+        any window in @windows { window.covers(usable) }
+      }
+    }
+}
+
+proof fn runs_are_in_order(site: Site, dates: Dates, at: Size) {
+  require at < dates.runs.size
+
+  spec run = dates.runs[at]
+  claim every earlier in dates.runs[..at] {
+    period_of(site, earlier.first, earlier.last).end <= period_of(site, run.first, run.last).start
+  }
+}
+
+proof fn one_more_run(
+  site: Site,
+  runs: [Run],
+  at: Size,
+  track: Track,
+  before: Offer,
+  after: Offer,
+) {
+  require at < runs.size and before.is_done(site, runs[..at])
+  require identical(track.place, site.place) and identical(track.skyline, site.skyline)
+  require track.period == period_of(site, runs[at].first, runs[at].last)
+  require identical(after.shot, before.shot) and after.extends(before, track)
+
+  claim after.is_done(site, runs[..at + 1])
+
+  adds_only_usable_time(site, runs, at, before, after)
+  adds_all_usable_time(site, runs, at, before, after)
+}
+
+proof fn adds_only_usable_time(site: Site, runs: [Run], at: Size, before: Offer, after: Offer) {
+  require at < runs.size and before.has_only_usable_time(site, runs[..at])
+  require identical(after.shot, before.shot)
+  require every window in after.windows {
+    before.windows.has(window)
+      or (window.is_part_of(period_of(site, runs[at].first, runs[at].last))
+        and is_usable(site.place, site.skyline, after.shot.request, window))
+  }
+
+  claim after.has_only_usable_time(site, runs[..at + 1])
+}
+
+proof fn adds_all_usable_time(site: Site, runs: [Run], at: Size, before: Offer, after: Offer) {
+  require at < runs.size and before.has_all_usable_time(site, runs[..at])
+  require identical(after.shot, before.shot) and after.has_all_usable_time(site, [runs[at]])
+  require every window in before.windows { after.windows.has(window) }
+
+  claim after.has_all_usable_time(site, runs[..at + 1])
+
+  prove every usable: Period {
+    if any window in before.windows { window.covers(usable) } {
+      any window in after.windows { window.covers(usable) }
+    }
+  }
+
+  prove after.has_all_usable_time(site, runs[..at])
+  prove every run in runs[..at + 1] { runs[..at].has(run) or run == runs[at] }
 }

@@ -39,7 +39,9 @@ pub type Track {
   claim every minute in @minutes { minute.sunlight == @skyline.sunlight(minute.sun) }
 
 pub fn Track.new(place: Place, skyline: Skyline, period: Period) -> Track {
-  claim identical(result.place, place) and result.skyline == skyline and result.period == period
+  claim identical(result.place, place)
+    and identical(result.skyline, skyline)
+    and result.period == period
 
   minutes = List.filled_by(period.minutes(), i => minute_at(place, skyline, period.start + 1m * i))
   Track { place, skyline, period, minutes }
@@ -156,6 +158,7 @@ pub spec fn are_in_order(periods: [Period]) -> Bool {
 
 // Whether the period is long enough, and every minute in it meets the request.
 pub spec fn is_usable(place: Place, skyline: Skyline, request: Request, period: Period) -> Bool {
+  opaque
   period.minutes() >= request.minutes and every i in 0..period.minutes() {
     request.is_met_by(minute_at(place, skyline, period.start + 1m * i))
   }
