@@ -33,10 +33,16 @@ pub fn for_site(site: Site, shots: [Shot], dates: Dates) -> Plan {
   claim every offer in result.offers { offer.has_only_usable_time(site, dates.runs) }
   claim every offer in result.offers { offer.has_all_usable_time(site, dates.runs) }
 
+  // The days are the shooting dates, and what they say of each minute's sunlight is true.
+  claim result.days.map(day => day.date) == dates.runs.flat_map(run => run.dates())
+  claim every day in result.days { day.is_true(site) }
+
   var days = List<Day>()
   wanted = shots.filter(shot => shot.site == site.name)
   var offers = wanted.map(shot => Offer { shot })
   for at, run in dates.runs {
+    invariant days.map(day => day.date) == dates.runs[..at].flat_map(earlier => earlier.dates())
+    invariant every day in days { day.is_true(site) }
     invariant offers.size == wanted.size
     invariant every i, offer in offers {
       offer.shot == wanted[i] and offer.is_done(site, dates.runs[..at])
@@ -56,13 +62,22 @@ pub fn for_site(site: Site, shots: [Shot], dates: Dates) -> Plan {
       proof one_more_run(site, dates.runs, at, track, before, offers[i])
     }
 
-    for date in run.dates() {
-      period = period_of(site, date, date)
-      days.push(Day { date, period, spells: track.spells(period) })
-    }
+    days.append(days_of(site, run, track))
   }
 
   Plan { site, days, offers }
+}
+
+fn days_of(site: Site, run: Run, track: Track) -> List<Day> {
+  proved require identical(track.place, site.place) and identical(track.skyline, site.skyline)
+
+  claim result.map(day => day.date) == run.dates()
+  claim every day in result { day.is_true(site) }
+
+  run.dates().map(date => {
+    period = period_of(site, date, date)
+    Day { date, period, spells: track.spells(period) }
+  })
 }
 
 // Returns the time from when the site's clocks first show one date, until they pass the other.
@@ -132,6 +147,11 @@ pub spec fn Offer.has_all_usable_time(self, site: Site, runs: [Run]) -> Bool {
       }
     }
   }
+}
+
+pub spec fn Day.is_true(self, site: Site) -> Bool {
+  @period == period_of(site, @date, @date)
+    and every spell in @spells { spell.is_true(site.place, site.skyline) }
 }
 
 spec fn Offer.is_done(self, site: Site, runs: [Run]) -> Bool {

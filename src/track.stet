@@ -128,10 +128,21 @@ pub fn Track.period_of(self, span: Span) -> Period {
 
 // Divides a part of the track wherever its sunlight changes.
 pub fn Track.spells(self, period: Period) -> List<Spell> {
-  var at = Period { start: @period.start, end: period.start }.minutes(), spells = List<Spell>()
-  for alike in @minutes[at..at + period.minutes()].chunks_by(minute => minute.sunlight) {
-    span = Span { start: at, end: at + alike.size }
-    spells.push(Spell { period: @period_of(span), sunlight: alike[0].sunlight })
+  claim every spell in result { spell.is_true(@place, @skyline) }
+
+  first = Period { start: @period.start, end: period.start }.minutes()
+  end = first + period.minutes()
+  var at = first, spells = List<Spell>()
+  while at < end {
+    invariant every spell in spells { spell.is_true(@place, @skyline) }
+
+    sunlight = @minutes[at].sunlight
+    size = @minutes[at..end].find_where(minute => minute.sunlight != sunlight) else (end - at)
+    span = Span { start: at, end: at + size }
+    spell = Spell { period: @period_of(span), sunlight }
+    prove every i in span.start..span.end { @minutes[at..end][i - at].sunlight == sunlight }
+    proof span_is_spell(self, span, spell)
+    spells.push(spell)
     at = span.end
   }
 
@@ -161,6 +172,51 @@ pub spec fn is_usable(place: Place, skyline: Skyline, request: Request, period: 
   opaque
   period.minutes() >= request.minutes and every i in 0..period.minutes() {
     request.is_met_by(minute_at(place, skyline, period.start + 1m * i))
+  }
+}
+
+// Whether every minute of it has the sunlight that it says.
+pub spec fn Spell.is_true(self, place: Place, skyline: Skyline) -> Bool {
+  opaque
+  every i in 0..@period.minutes() {
+    minute_at(place, skyline, @period.start + 1m * i).sunlight == @sunlight
+  }
+}
+
+// Ties the minutes that are offered to the sun's position and the readings, in both directions.
+pub proof fn what_meets_a_request(place: Place, skyline: Skyline, request: Request, start: Moment) {
+  claim if minute_at(place, skyline, start) returns minute and request.is_met_by(minute) {
+    minute.sun.bottom >= 0
+      and request.is_placed(minute.sun)
+      and if request.light == :shade {
+        skyline.hides(minute.sun)
+      } else {
+        skyline.is_cleared_by(minute.sun)
+      }
+  }
+
+  claim if minute_at(place, skyline, start) returns minute {
+    patch = minute.sun
+    is_settled = if request.light == :shade {
+      skyline.stays_within(patch.arc, patch.top + 1, 90_00)
+    } else {
+      skyline.stays_within(patch.arc, -90_00, patch.bottom - 1)
+    }
+
+    if patch.bottom >= 0 and request.is_placed(patch) and is_settled { request.is_met_by(minute) }
+  }
+}
+
+proof fn span_is_spell(track: Track, span: Span, spell: Spell) {
+  require span.end <= track.minutes.size and spell.period == track.period_of(span)
+  require every i in span.start..span.end { track.minutes[i].sunlight == spell.sunlight }
+
+  claim spell.is_true(track.place, track.skyline)
+
+  prove spell.period.minutes() == span.end - span.start
+  prove every i in 0..spell.period.minutes() {
+    track.minutes[span.start + i]
+      == minute_at(track.place, track.skyline, spell.period.start + 1m * i)
   }
 }
 
