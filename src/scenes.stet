@@ -21,7 +21,7 @@ fn read_rows(text: Str, sites: [Site]) -> List<Shot> {
   var rows = csv.named_reader(text, csv.guess_separator(text))
   rows.rename_columns(name => unicode.name_key(name))
   if columns.first_where(column => not rows.names.has(column)) is some(missing) {
-    fail Mistake { line: 1, message: "no `{missing}` column (expected {columns.join(", ")})" }
+    fail mistake_in(rows, "no `{missing}` column (expected {columns.join(", ")})")
   }
 
   var shots = List<Shot>()

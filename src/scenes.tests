@@ -29,6 +29,19 @@ test "a scene uses the camera that it names, or else each one" {
   expect read(header, sites()).is_empty()
 }
 
+test "each name for a light means that light" {
+  (word, light) = each<(Str, Light)>(
+    ("behind", :behind),
+    ("back", :behind),
+    ("Backlight", :behind),
+    ("side", :side),
+    ("sidelight", :side),
+    ("SHADE", :shade),
+    ("open shade", :shade),
+  )
+  expect read("{header}1,Mill Yard,Door,{word},5", sites()) == [shot("1", "Door", light, 10_00, 5)]
+}
+
 test "a spreadsheet's export is read as it is" {
   text = "\u{feff}Minutes;Scene;Cast;Light; Site ;Camera\r\n;;;;;\r\n"
     + "30;\"4; the row\";Ann;Open Shade; mill yard ;GATE\r\n"
@@ -44,6 +57,9 @@ test "a mistake is reported with its line" {
   (text, expected) = each<(Text, Str)>(
     ("", "1: no `scene` column"),
     ("scene,site,camrea,light,minutes", "1: no `camera` column"),
+    ("\n\r\nscene,site,camrea,light,minutes", "3: no `camera` column"),
+    ("\nscene,site,camera,light,minutes,Light", "2: two columns have the same name"),
+    (header + "\"1\nagain\",Mill Yard,,side,5\n\n2,Mill,,side,5", "5: no survey has a site"),
     (header + "\n,Mill Yard,,side,5", "3: the scene needs a name"),
     (header + "1,Mill,,side,5", "2: no survey has a site called `Mill`"),
     (header + "1,Pier,,shade,5", "2: Pier has no cameras"),
