@@ -29,6 +29,11 @@ Options is cli.Cli {
 // Each case holds the message for the user.
 type Failure = bad_input(Text) | read_failed(Text) | write_failed(Text)
 
+// No card is written unless the surveys and the scene list were accepted, and nothing is ever
+// removed, renamed or written in any other way.
+claim before io.save(_, _, _) { read_sites returned _ and read_shots returned _ }
+claim never uses files except [io.read_text, io.make_folders, io.save]
+
 fn read_text(file: cli.File) -> Text {
   io.read_text(file.path()) catch e { fail Failure.read_failed("{e}") }
 }
@@ -38,6 +43,8 @@ fn mistake_in(file: cli.File, mistake: Mistake) -> Failure {
 }
 
 fn read_sites(surveys: [cli.File]) -> List<Site> {
+  claim if succeeds { io.read_text never failed and survey.read never failed }
+
   var sites = List<Site>(), file_names = Set<Text>()
   for file in surveys {
     text = read_text(file)
@@ -57,6 +64,8 @@ fn read_sites(surveys: [cli.File]) -> List<Site> {
 }
 
 fn read_shots(file: cli.File, sites: [Site]) -> List<Shot> {
+  claim if succeeds { io.read_text never failed and scenes.read returned _ }
+
   text = read_text(file)
   scenes.read(text, sites) catch e { fail mistake_in(file, e) }
 }
@@ -76,9 +85,6 @@ fn write_cards(folder: Path, sites: [Site], shots: [Shot], dates: Dates) -> List
 }
 
 fn run(options: Options) {
-  // No card is written unless every survey and the whole scene list were accepted.
-  claim before io.save(_, _, _) { read_sites returned _ and read_shots returned _ }
-
   sites = read_sites(options.surveys)
   shots = read_shots(options.scenes, sites)
   summaries = write_cards(options.out.path(), sites, shots, options.dates) catch e {

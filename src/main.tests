@@ -81,6 +81,34 @@ test "a card has its own site's windows, and says why a scene has none" with sce
   })
 }
 
+test "a mistake on the last line of any file leaves the old cards as they were" with scenarios {
+  with_tool(() => {
+    write_file("cards/mill-yard.html", "the old card")
+    (file, text, place) = each<(Str, Text, Str)>(
+      ("london.txt", london + "skyline: 5\n", "london.txt:48: "),
+      ("scenes.csv", scene_list + "16,Heath Ridge,Path,front,30\n", "scenes.csv:8: "),
+    )
+    write_file(file, text)
+
+    ran = run_command("london.txt {options}")
+    expect ran.exit_code == 1 and ran.stdout == "" and ran.stderr.contains(place)
+    expect card_called("mill-yard") == "the old card"
+    expect read_file("cards/heath-ridge.html") is none
+  })
+}
+
+test "a run replaces the card of each site, even one with no scenes, and no other" with scenarios {
+  with_tool(() => {
+    for name in ["pier", "other"] { write_file("cards/{name}.html", "the old card") }
+    write_file("pier.txt", "site: Pier\nposition: 0, 0\ntime zone: UTC")
+
+    ran = run_command("london.txt pier.txt {options}")
+    expect ran.exit_code == 0 and ran.stdout.ends_with("\nPier (pier.html)\n  no scenes\n")
+    expect card_called("pier").contains("<h1>Pier</h1>")
+    expect card_called("other") == "the old card"
+  })
+}
+
 test "names can't add markup to a card, or move it out of its folder" with scenarios {
   with_tool(() => {
     write_file("odd.txt", "site: ../<script>\nposition: 0, 0\ntime zone: UTC\ncamera: <script>, 0")

@@ -67,3 +67,39 @@ test "a patch holds the sun as it passes overhead" {
     expect_patch_holds_the_sun(place, at("2027-06-21T00:00:00Z") + 1m * minute)
   }
 }
+
+// Returns the angle in degrees across the sky between two points, which are in hundredths.
+fn apart(a: (Int, Int), b: (Int, Int)) -> F64 {
+  turn = angles.to_degrees(a.0 - b.0).to_radians()
+  (from, to) = (angles.to_degrees(a.1).to_radians(), angles.to_degrees(b.1).to_radians())
+  (from.sin() * to.sin() + from.cos() * to.cos() * turn.cos()).clamp(-1.0, 1.0).acos().to_degrees()
+}
+
+test "at every height, a patch reaches half a degree from the sun on all four sides" {
+  for height in -right_angle..=right_angle {
+    patch = Position { bearing: 10, height }.patch()
+    expect patch.bottom == max(height - 50, -right_angle)
+    expect patch.top == min(height + 50, right_angle)
+    if height.abs() >= 89_50 {
+      expect patch.arc.width == full_turn
+      continue
+    }
+
+    // Look along each side for its nearest point.
+    expect patch.arc.has(10)
+    for side in [patch.arc.start, patch.arc.end()] {
+      var nearest = 180.0
+      for level in patch.bottom..=patch.top by 2 {
+        nearest = nearest.min_ignoring_nan(apart((10, height), (side, level)))
+      }
+
+      expect nearest.is_near(0.5, 0.006)
+    }
+  }
+}
+
+test "the air lifts a sun that's on the horizon by half a degree, and a high one hardly at all" {
+  // Meeus's example 16.a has a true height of 0.5541°, which is lifted by 24.618 minutes of arc.
+  expect (60.0 * refraction(0.5541)).is_near(24.618, 0.001)
+  expect (60.0 * refraction(45.0)).is_near(1.0, 0.05)
+}
