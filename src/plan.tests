@@ -1,6 +1,11 @@
+import tzdata
+import ./samples
 import ./scenes
+import ./skyline { Sunlight }
+import ./sun
 import ./survey
 import ./wording
+import ./angles
 
 // Plans one scene for a camera, at a site whose skyline is level all around.
 fn plan_for(place: Str, zone: Str, height: Int, facing: Int, scene: Str, dates: Str) -> Plan {
@@ -71,4 +76,126 @@ test "the verdict says why there's no window" {
 
   grazing = plan_for("-90, 0", "UTC", 23, 0, "side, 1", "2027-12-21").offers[0]
   expect wording.verdict(grazing) == "no window: the sun is too close to the skyline to call"
+}
+
+// The proofs count minutes from the start of a run, and take a date to be one piece of time.
+test "in every zone, clocks change by whole minutes, and since 2010 never back to yesterday" {
+  for name in tzdata.names() {
+    zone = tzdata.load(name) else panic("that's a zone")
+    var at = time.parse("1999-12-30T00:00:00Z") else panic("that's a time")
+    expect zone.offset_at(at).seconds % 60 == 0
+    while zone.next_change(at) is some(change) and time.date(change).year < 2100 {
+      expect change.seconds() % 60 == 0 and zone.offset_at(change).seconds % 60 == 0
+      date = zone.to_local(change).date
+      expect date >= zone.to_local(change - 1s).date or date.year <= 2010
+      at = change
+    }
+  }
+}
+
+// Each place has five dates around something awkward.
+table Setting      | lines: Str                                       | first_date: Str {
+  midnight_sun     | "position: 78.2, 15.6\ntime zone: Arctic/Longyearbyen" | "2027-06-19"
+  repeated_hour    | "position: -89, 0\ntime zone: Europe/London"     | "2027-10-29"
+  skipped_midnight | "position: -33.4, -70.7\ntime zone: America/Santiago" | "2027-09-03"
+  half_hour_change | "position: -31.6, 159.1\ntime zone: Australia/Lord_Howe" | "2027-04-02"
+  last_new_year    | "position: -23, 172\ntime zone: Pacific/Chatham" | "2098-12-30"
+}
+
+type Step = Int where 0 <= it < 5
+type Steps = List<Step> where 1 <= it.size <= 4
+type Level = Int where 0 <= it <= 4
+
+// Looks at every minute for a week, and keeps those that the site's clocks put on these dates.
+fn plain_minutes(site: Site, first: Date, chosen: [Date]) -> List<(Moment, windows.Minute)> {
+  moments = List.filled_by(7 * 24 * 60, i => first.start_of_day() - 24h + 1m * i)
+  moments.filter(moment => chosen.has(site.zone.to_local(moment).date)).map(moment => {
+    patch = sun.position(site.place, moment + 30s).patch()
+    (moment, windows.Minute { sun: patch, sunlight: site.skyline.sunlight(patch) })
+  })
+}
+
+fn plain_runs(minutes: [(Moment, windows.Minute)], request: Request) -> List<Period> {
+  var runs = List<Period>()
+  for (start, minute) in minutes {
+    if not request.is_met_by(minute) { continue }
+    if edit runs.last() is some(run) and run.end == start {
+      run.end = start + 1m
+    } else {
+      runs.push(Period { start, end: start + 1m })
+    }
+  }
+
+  runs
+}
+
+test "a plan agrees with a plain walk through the site's clock" (
+  setting: Setting,
+  steps: Steps,
+  levels: [Level?; 8],
+  facing: angles.Bearing,
+  length: u8,
+) {
+  first = Date.parse(setting.first_date) else panic("that's a date")
+  chosen = steps.map(step => Date.from_day_number(first.day_number() + step))
+  var lines = "{setting.lines}\nmax gap: 90\ncamera: C, {angles.to_degrees(facing)}\n"
+  for index, level in levels {
+    if level is some(known) { lines.add("skyline: {45 * index}, {15 * known}\n") }
+  }
+
+  rows = windows.Light.all.map(light => "1,S,C,{light.name},{Int(length) + 1}\n").join("")
+  plan = samples.plan_of(lines, chosen.map(date => "{date}").join(","), rows)
+  minutes = plain_minutes(plan.site, first, chosen)
+
+  // Each minute is in one spell, under the date that the clocks show.
+  var spelled = List<(Date, Moment, Sunlight)>()
+  for day in plan.days {
+    expect day.spells.chunks_by(spell => spell.sunlight).size == day.spells.size
+    for spell in day.spells {
+      for i in 0..spell.period.minutes() {
+        spelled.push((day.date, spell.period.start + 1m * i, spell.sunlight))
+      }
+    }
+  }
+
+  expect spelled
+    == minutes.map(((at, minute)) => (plan.site.zone.to_local(at).date, at, minute.sunlight))
+
+  expect plan.offers.size == 3
+  for offer in plan.offers {
+    request = offer.shot.request
+    runs = plain_runs(minutes, request)
+    expect offer.windows == runs.filter(run => run.minutes() > Int(length))
+    expect offer.longest == (runs.map(run => run.minutes()).max() else 0)
+
+    placed = minutes.map(((_, minute)) => minute).filter(minute => request.suits(minute.sun))
+    expect offer.unknown == placed.count(minute => minute.sunlight == :unknown)
+    expect offer.uncertain == placed.count(minute => minute.sunlight == :uncertain)
+  }
+}
+
+test "a window of several days has its dates under each, and names the zones around a change" {
+  plan = plan_for("-89, 0", "Europe/London", 60, 0, "shade, 60", "2027-10-30..2027-11-01")
+  expect listed(plan) == [
+    "00:00 BST–2 Nov 00:00 GMT",
+    "30 Oct 00:00 BST–2 Nov 00:00 GMT",
+    "30 Oct 00:00 BST–24:00 GMT",
+  ]
+}
+
+test "a day whose clocks change at midnight names its zones too" {
+  plan = plan_for("-89, 0", "America/Santiago", 60, 0, "shade, 60", "2028-12-21,2027-09-05")
+  day = plan.days[0].period
+  expect wording.times(plan.site.zone, day, day) == "01:00 -03–24:00 -03"
+  expect listed(plan)[1] == "00:00–24:00"
+}
+
+test "the verdict blames the unmeasured sky before the skyline's doubtful edge" {
+  plan = samples.plan_of(
+    "position: -90, 0\ntime zone: UTC\ncamera: C, 0\nskyline: 70, 23\nskyline: 110, 23",
+    "2027-12-21",
+    "1,S,C,side,1",
+  )
+  expect plan.offers[0].uncertain > 0
+  expect wording.verdict(plan.offers[0]) == "no window: the skyline isn't measured where it matters"
 }
