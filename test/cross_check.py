@@ -1,9 +1,9 @@
 #!/usr/bin/env python3
-"""Checks the windows printed on the cards against a separate calculation.
+"""Checks the windows and each day's sunlight on the cards against a separate calculation.
 
 It uses the Astronomical Almanac's formulas for the sun, Bennett's for refraction, and Python's time
 zones. Every offered minute has to have the light, and every run that has it with a degree to spare
-has to be offered.
+has to be offered. The same goes for the times listed as direct sun, shade and unknown.
 """
 import os
 import random
@@ -47,25 +47,33 @@ def sun_at(latitude, longitude, timestamp):
     return bearing, apparent
 
 
-def has_light(skyline, light, facing, bearing, height):
+def sunlight(skyline, bearing, height):
     left = min(skyline, key=lambda reading: (bearing - reading) % 360)
     right = min(skyline, key=lambda reading: (reading - bearing) % 360 or 360)
-    if height <= 0 or (right - left) % 360 > 45:
-        return False
+    if height <= 0:
+        return "sun down"
+    if (right - left) % 360 > 45:
+        return "unknown"
+    if height < min(skyline[left], skyline[right]):
+        return "shade"
+    return "direct sun" if height > max(skyline[left], skyline[right]) else "too close to call"
+
+
+def has_light(skyline, light, facing, bearing, height):
     if light == "shade":
-        return height < min(skyline[left], skyline[right])
+        return sunlight(skyline, bearing, height) == "shade"
     off_axis = abs((bearing - facing + 180) % 360 - 180)
     is_placed = off_axis <= 45 if light == "behind" else 45 <= off_axis <= 135
-    return is_placed and max(skyline[left], skyline[right]) < height <= 60
+    return is_placed and height <= 60 and sunlight(skyline, bearing, height) == "direct sun"
+
+
+def around(bearing, height):
+    spread = 1 / cos(radians(height))
+    return [(bearing + spread * across, height + up) for across in (-1, 0, 1) for up in (-1, 1)]
 
 
 def has_light_to_spare(skyline, light, facing, bearing, height):
-    spread = 1 / cos(radians(height))
-    return height < 80 and all(
-        has_light(skyline, light, facing, bearing + spread * across, height + up)
-        for across in (-1, 0, 1)
-        for up in (-1, 1)
-    )
+    return height < 80 and all(has_light(skyline, light, facing, *near) for near in around(bearing, height))
 
 
 def instant(day, clock, abbreviation, zone):
@@ -78,10 +86,42 @@ def instant(day, clock, abbreviation, zone):
     return int(local.timestamp())
 
 
-def offered(section, day, zone):
+def row_of(section, day):
     row = re.search(rf"<th>{day:%a} {day.day} {day:%b %Y}</th>(.*?)</tr>", section, re.S)
-    found = re.findall(r"<b>(\S+) ?(\w*)–(\S+) ?(\w*)</b>", row[1] if row else "")
-    return [range(instant(day, a, az, zone), instant(day, b, bz, zone), 60) for a, az, b, bz in found]
+    return row[1] if row else ""
+
+
+def minutes_of(times, day, zone):
+    a, az, b, bz = re.fullmatch(r"(\S+) ?(\w*)–(\S+) ?(\w*)", times).groups()
+    return range(instant(day, a, az, zone), instant(day, b, bz, zone), 60)
+
+
+def offered(section, day, zone):
+    return [minutes_of(times, day, zone) for times in re.findall(r"<b>(.*?)</b>", row_of(section, day))]
+
+
+def check_day(section, day, zone, skyline, suns):
+    listed = {}
+    for label, spells in re.findall(r"<div><small>(.*?)</small> (.*?)</div>", row_of(section, day)):
+        for times in spells.split(", "):
+            for at in minutes_of(times, day, zone):
+                assert at not in listed, (zone, day, label, times)
+                listed[at] = label
+
+    for at in range(min(suns), max(suns), 60):
+        label = listed.pop(at, "sun down")
+        where = (zone, day, at, label)
+        passed = {sunlight(skyline, *suns[at + second]) for second in (0, 30, 60)}
+        if label in ("direct sun", "shade"):
+            assert passed == {label}, where
+        if "unknown" in passed:
+            assert label in ("unknown", "sun down"), where
+
+        bearing, height = suns[at + 30]
+        nearby = {sunlight(skyline, *near) for near in around(bearing, height)}
+        if height < 80 and len(nearby) == 1:
+            assert nearby == {label}, where
+    assert not listed, (zone, day)
 
 
 def write_card(latitude, longitude, zone_name, skyline, declination):
@@ -110,6 +150,7 @@ def check(latitude, longitude, zone_name, rng):
     for day in DATES:
         start, end = instant(day, "00:00", "", zone), instant(day, "24:00", "", zone)
         suns = {at: sun_at(latitude, longitude, at) for at in range(start, end + 1, 30)}
+        check_day(card.split("<h2>")[2], day, zone, skyline, suns)
         for scene, section in zip(SCENES, sections, strict=True):
             where = (zone_name, day, scene)
             windows = offered(section, day, zone)
