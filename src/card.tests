@@ -115,4 +115,12 @@ test "a card says where its site is, and which way each camera truly faces" {
       + " | Its path is drawn for Mon 21 Jun 2027, and dashed for Fri 8 Jan 2027."
   )
   expect under("Usable windows", plan) == "No scene is set here."
+  expect facts(plan_of(wall + "declination: -3").site).text().contains("declination of 3° W.")
+}
+
+test "a card's footer gives the angles that its windows were found by" {
+  expect words(page(plan_of(wall)).text()).contains(
+    "Light from behind is direct sun within 45° of where the camera faces, and light from the side"
+      + " is 45° to 135° from it. Both need a sun below 60°."
+  )
 }

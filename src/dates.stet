@@ -84,6 +84,7 @@ fn merged(runs: [Run]) -> List<Run> {
 fn tidied(text: Str) -> Text? { Dates.read(text).map(dates => "{dates}") }
 
 test "dates are sorted, and joined where they touch or overlap" {
+  expect tidied("2099-12-31,2000-01-01") == "2000-01-01,2099-12-31"
   expect tidied("2027-06-21") == "2027-06-21"
   expect tidied("2027-06-21, 2027-06-14..2027-06-19") == "2027-06-14..2027-06-19,2027-06-21"
   expect tidied("2028-01-01,2027-12-31,2027-12-31") == "2027-12-31..2028-01-01"

@@ -135,3 +135,12 @@ test "whatever fails, a card is the old one or the new one" with scenarios {
     check_all_or_nothing("{command} 2027-01-02")
   })
 }
+
+test "names can't send control codes to the terminal" with scenarios {
+  with_tool(() => {
+    write_file("odd.txt", "site: A\u{1b}[2J\nposition: 0, 0\ntime zone: UTC\ncamera: B\u{1b}[2J, 0")
+    write_file("scenes.csv", "scene,site,camera,light,minutes\nC\u{1b}[2J,A\u{1b}[2J,,shade,1")
+    ran = run_command("odd.txt {options}")
+    expect ran.exit_code == 0 and ran.stdout.count("[2J") == 3 and not ran.stdout.contains("\u{1b}")
+  })
+}

@@ -184,10 +184,9 @@ test "a window of several days has its dates under each, and names the zones aro
 }
 
 test "a day whose clocks change at midnight names its zones too" {
-  plan = plan_for("-89, 0", "America/Santiago", 60, 0, "shade, 60", "2028-12-21,2027-09-05")
-  day = plan.days[0].period
-  expect wording.times(plan.site.zone, day, day) == "01:00 -03–24:00 -03"
-  expect listed(plan)[1] == "00:00–24:00"
+  plan = plan_for("-89, 0", "America/Santiago", 60, 0, "shade, 60", "2027-09-04..2027-09-06")
+  expect plan.days.map(day => wording.times(plan.site.zone, day.period, day.period))
+    == ["00:00 -04–24:00 -04", "01:00 -03–24:00 -03", "00:00–24:00"]
 }
 
 test "the verdict blames the unmeasured sky before the skyline's doubtful edge" {
@@ -198,4 +197,10 @@ test "the verdict blames the unmeasured sky before the skyline's doubtful edge" 
   )
   expect plan.offers[0].uncertain > 0
   expect wording.verdict(plan.offers[0]) == "no window: the skyline isn't measured where it matters"
+}
+
+test "even one minute of the right light is mentioned" {
+  lines = "position: 0, 0\ntime zone: UTC\ncamera: C, 0\nskyline: 70, 1.2\nskyline: 110, 1.2"
+  plan = samples.plan_of(lines, rows: "1,S,C,shade,5")
+  expect wording.verdict(plan.offers[0]) == "no window: the light is certain for only 1 min"
 }

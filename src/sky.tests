@@ -102,6 +102,13 @@ fn Diagram.dots(self, fill: Str) -> List<Spot> {
   found.map(tag => @spot(point_of(attribute(tag, "cx"), attribute(tag, "cy"))))
 }
 
+// Whether a line has a corner or an end at this place in the sky.
+fn Diagram.has_line(self, bearing: Int, height: Int) -> Bool {
+  between(@svg, "<polyline", "/>").any(tag => {
+    points_in(attribute(tag, "points")).any(point => @spot(point).is_at(bearing, height))
+  })
+}
+
 test "the compass points and the heights are labeled where they are" {
   for diagram in diagrams_of(plan_of(each(london, sydney))) {
     labels = diagram.labels(ink)
@@ -111,6 +118,7 @@ test "the compass points and the heights are labeled where they are" {
     }
 
     for height in [30, 60] {
+      expect diagram.has_line(diagram.view.seam(), height * 100)
       expect labels.any(
         ((shown, spot)) => shown == "{height}°" and spot.height.round() == F64(height)
       )
@@ -119,7 +127,8 @@ test "the compass points and the heights are labeled where they are" {
 }
 
 test "each reading and each camera is drawn at its own bearing" {
-  lines = "skyline: 100, 25\nskyline: 250, 40\nskyline: 300, -2\ncamera: A, 290\ncamera: B, 20"
+  lines = "declination: 10\nskyline: 90, 25\nskyline: 240, 40\nskyline: 290, -2\n"
+    + "camera: A, 280\ncamera: B, 10"
   for diagram in diagrams_of(plan_of(each(london, sydney) + lines, "2027-06-21")) {
     dots = diagram.dots(ink)
     expect dots.size == 3
@@ -130,6 +139,7 @@ test "each reading and each camera is drawn at its own bearing" {
     labels = diagram.labels("#fff")
     expect labels.any(((shown, spot)) => shown == "1" and spot.is_at(290_00, -4_00))
     expect labels.any(((shown, spot)) => shown == "2" and spot.is_at(20_00, -4_00))
+    expect diagram.has_line(290_00, -4_00) and diagram.has_line(20_00, -4_00)
   }
 }
 
@@ -168,6 +178,13 @@ test "an hour is marked where the sun is when the site's clocks show it" {
       position = sun.position(plan.site.place, moment)
       expect shown == "{first + index}" and spot.is_at(position.bearing, position.height)
     }
+  }
+}
+
+test "both paths have their hours, unless one's would cover the other's" {
+  (dates, noons) = each(("2027-06-21,2027-12-21", 2), ("2027-06-21,2027-06-22", 1))
+  for diagram in diagrams_of(plan_of(london, dates)) {
+    expect diagram.labels("#fff").count(((shown, _)) => shown == "12") == noons
   }
 }
 

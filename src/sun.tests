@@ -102,4 +102,7 @@ test "the air lifts a sun that's on the horizon by half a degree, and a high one
   // Meeus's example 16.a has a true height of 0.5541°, which is lifted by 24.618 minutes of arc.
   expect (60.0 * refraction(0.5541)).is_near(24.618, 0.001)
   expect (60.0 * refraction(45.0)).is_near(1.0, 0.05)
+
+  // At the pole, the sun's true height is its declination, which is 0 at the equinox.
+  expect position(Place { latitude: 90.0, longitude: 0.0 }, at("2027-03-20T20:25:00Z")).height == 48
 }

@@ -54,6 +54,13 @@ test "a mistake is reported with its line" {
     (yard + "skyline: 90, NaN", "4: a height has to be"),
     (yard + "skyline: 361, 5", "4: a bearing has to be"),
     (yard + "skyline: 0, 5\nskyline: 360, 6", "5: bearing 360 already has another height"),
+    (yard + "skyline: -1, 5", "4: a bearing has to be"),
+    (yard + "skyline: 90, -91", "4: a height has to be"),
+    (yard + "max gap: -1", "4: the max gap has to be"),
+    (yard + "declination: 181", "4: the declination has to be"),
+    (yard + "declination: -181", "4: the declination has to be"),
+    ("site: Yard\nposition: 0, 181", "2: the longitude has to be"),
+    ("site: Yard\nposition: 0, -181", "2: the longitude has to be"),
     (yard + "camera: , 5", "4: expected `camera: NAME, BEARING`"),
     (yard + "camera: A, 5\ncamera: a, 6", "5: this site already has a camera called a"),
     (yard + "max gap: 180", "4: the max gap has to be"),

@@ -88,3 +88,9 @@ test "a card has the key, a bar with each scene's windows, and a bar for the day
   expect between(page, "<td><svg", "</svg>").map(bar => blocks(bar))
     == [day + ["usable window 123–162"], day]
 }
+
+test "a window is only marked on its own date's bar" {
+  plan = plan_of(wall + "camera: C, 90", "2027-03-20,2027-06-21", "1,S,C,shade,30")
+  bars = between(card.page(plan).text(), "<td><svg", "</svg>")
+  expect bars.map(bar => bar.count(window_color)) == [1, 0, 0, 0]
+}

@@ -24,6 +24,8 @@ test "the sun rises behind a wall, and clears it two hours later" {
     Spell { period: period("08:05", "08:09"), sunlight: :uncertain },
     Spell { period: period("08:09", "10:00"), sunlight: :direct },
   ]
+  expect track.spells(period("08:08", "08:10")).map(spell => spell.sunlight)
+    == [:uncertain, :direct]
   expect track.spells(period("13:00", "17:00")).map(spell => spell.sunlight) == [:unknown]
 }
 
