@@ -228,5 +228,4 @@ proof fn adds_all_usable_time(site: Site, runs: [Run], at: Size, before: Offer, 
   }
 
   prove after.has_all_usable_time(site, runs[..at])
-  prove every run in runs[..at + 1] { runs[..at].has(run) or run == runs[at] }
 }

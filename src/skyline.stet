@@ -233,12 +233,6 @@ proof fn stretch_is_within(skyline: Skyline, arc: Arc, i: Size) {
       }
     }
   }
-
-  spec shared = if arc.has(stretch.arc.start) { stretch.arc.start } else { arc.start }
-  prove arc.has(shared)
-  prove if skyline.readings.size >= 2 {
-    skyline.is_flanked_by(shared, skyline.readings[i], skyline.next_reading(i))
-  }
 }
 
 // What holds for each stretch holds for each bearing, since every bearing is in a stretch.

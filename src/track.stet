@@ -109,10 +109,6 @@ pub fn Track.find_periods(self, request: Request) -> List<Period> {
     }
 
     span_is_period(self, request, span, usable)
-    prove windows.is_usable(@minutes, request, span)
-    if spans.find_where(found => found.start <= span.start and span.end <= found.end) is some(i) {
-      prove periods[i].covers(usable)
-    }
   }
 
   prove every i in 0..spans.size {
@@ -140,7 +136,6 @@ pub fn Track.spells(self, period: Period) -> List<Spell> {
     size = @minutes[at..end].find_where(minute => minute.sunlight != sunlight) else (end - at)
     span = Span { start: at, end: at + size }
     spell = Spell { period: @period_of(span), sunlight }
-    prove every i in span.start..span.end { @minutes[at..end][i - at].sunlight == sunlight }
     proof span_is_spell(self, span, spell)
     spells.push(spell)
     at = span.end
@@ -213,7 +208,6 @@ proof fn span_is_spell(track: Track, span: Span, spell: Spell) {
 
   claim spell.is_true(track.place, track.skyline)
 
-  prove spell.period.minutes() == span.end - span.start
   prove every i in 0..spell.period.minutes() {
     track.minutes[span.start + i]
       == minute_at(track.place, track.skyline, spell.period.start + 1m * i)
@@ -237,7 +231,6 @@ proof fn span_is_period(track: Track, request: Request, span: Span, period: Peri
   } by {
     prove every i in span.start..span.end { request.is_met_by(track.minutes[i]) } by {
       minute_is_usable(track.place, track.skyline, request, period, i - span.start)
-      prove period.start + 1m * (i - span.start) == track.period.start + 1m * i
     }
   }
 }
