@@ -36,7 +36,11 @@ pub Dates is FromText {
   }
 }
 
-pub fn Run.dates(self) -> List<Date> { @first.through(@last) }
+pub fn Run.dates(self) -> List<Date> {
+  claim every date: Date { result.has(date) == (@first <= date <= @last) }
+
+  @first.through(@last)
+}
 
 pub fn Run.label(self) -> Text {
   if @first == @last { "{@first}" } else { "{@first}..{@last}" }
