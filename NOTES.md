@@ -34,6 +34,8 @@
 - A window may pass midnight if both dates are shooting dates. It's then listed under each.
 - On a day when the clocks change, each time has its zone's abbreviation. The zones' rules are built
   into the program, so a change in the law needs a new build.
+- Until 2010, a few zones, such as Newfoundland's, turned their clocks back across midnight. The
+  repeated time counts as part of the later date.
 - Bearings and heights are rounded to 0.01°. Two different heights at one bearing are a mistake.
 - Names of sites, cameras, fields and columns ignore case. A camera's name can't have a comma.
 - `back`, `backlight`, `sidelight` and `open shade` are accepted as lights too.
@@ -42,4 +44,5 @@
 - A card is named after its site's letters and digits. Two sites with the same card name are a
   mistake, so a site can't be spread over two surveys.
 - A run replaces its own cards, each in one piece, and leaves any other file in the folder alone.
-- Only the first mistake is reported.
+- Only the first mistake that's found is reported. In a survey, that needn't be the topmost one.
+- Two columns of a scene list can't have the same name, even if they'd be ignored.

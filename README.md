@@ -63,18 +63,34 @@ to try each one at the site.
 
 ## What's proved, and what's tested
 
-Each minute is judged by the patch of sky that the sun's whole disc crosses in it. Given those
-patches and the readings, it's proved that:
+The program makes a plan for each site, and prints the card from it. Each minute is judged by the
+patch of sky that the sun's whole disc crosses in it. Given those patches, and the readings, scenes
+and dates as they were read, it's proved of every plan that:
 
 - Every minute of a window has the light in the table above, and no window is too short.
-- The sun is never direct while any part of it is behind a recorded point of the skyline.
-- No window, in sun or in shade, relies on a direction that wasn't measured.
-- Every long enough run of minutes that were judged to have the light is offered, in one piece. That
-  good minutes are judged good is only tested.
+- The sun is never direct while any part of it is behind a recorded point of the skyline, in a window
+  or in a day's times.
+- No window, in sun or in shade, relies on a direction that wasn't measured. Once the sun is up, a
+  minute in which any part of it is in such a direction is judged unknown.
+- Every long enough run of minutes that have the light is offered, in one piece, for each of the
+  site's scenes. A minute has the light if the whole patch is up and where the table says, and all the
+  readings that it's between are joined, and below it for sun or above it for shade.
+- A scene's windows are in order, never overlap, and lie within the shooting dates. A date lasts from
+  when the site's clocks first reach it until they first reach a later one.
+- The plan's days are exactly the shooting dates, and each time that a day lists has the sunlight
+  that it was judged to have. That a day leaves no minute out is only tested.
 
-It's also proved that no card is saved until the surveys and the scene list have been accepted.
+It's also proved that no card is saved until the surveys and the scene list have been accepted, and
+that the program never removes a file. No proof rules out a crash.
 
-The rest is only tested: where the sun is, reading the files and finding their mistakes, local times
-and clock changes, and all that a card prints and draws, including which directions it marks as
-unknown. The sun's position is compared with published values. test/cross_check.py compares the
-windows on finished cards with a separate calculation, at eight places around the world.
+The rest is only tested:
+
+| What | How |
+|-|-|
+| Where the sun is, and its patch | Against published values, and the patch's size at every height. |
+| Reading the files and the dates, and finding mistakes | By examples, and with damaged files. |
+| The times that are printed, and clock changes | By examples. Every zone is checked for changes that aren't whole minutes. |
+| The longest run, and the time that was left out | Against a plain walk through the site's clock, on generated plans. |
+| The words on a card, including its list of unmeasured gaps | By examples that read finished cards. |
+| The bars and diagrams | By reading colors and positions back from the SVG. No test renders a page. |
+| Finished cards | test/cross_check.py compares their windows and each day's times with a separate calculation, at eight places around the world. |
