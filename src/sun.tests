@@ -61,6 +61,10 @@ test "a patch holds the sun all through its minute" (
   expect_patch_holds_the_sun(place, at("2000-01-01T00:00:00Z") + 1m * minute)
 }
 
+test "a patch holds a sun that's straight underfoot" {
+  expect_patch_holds_the_sun(Place { latitude: 23.0, longitude: 1.0 }, at("2099-12-31T23:59:00Z"))
+}
+
 test "a patch holds the sun as it passes overhead" {
   place = Place { latitude: each(23.44, 23.0, 22.9, 22.0), longitude: 0.0 }
   for minute in 0..1_440 {
