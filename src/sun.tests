@@ -65,8 +65,10 @@ test "a patch holds a sun that's straight underfoot" {
   expect_patch_holds_the_sun(Place { latitude: 23.0, longitude: 1.0 }, at("2099-12-31T23:59:00Z"))
 }
 
-test "a patch holds the sun as it passes overhead" {
-  place = Place { latitude: each(23.44, 23.0, 22.9, 22.0), longitude: 0.0 }
+// Bearings change fastest there, and a generated place and time hardly ever get close.
+test "a patch holds the sun as it passes overhead or underfoot" {
+  latitude = each(23.44, 23.3, 23.0, 22.9, 22.0, 24.0) * each(1.0, -1.0)
+  place = Place { latitude, longitude: each(0.0, 0.1) }
   for minute in 0..1_440 {
     expect_patch_holds_the_sun(place, at("2027-06-21T00:00:00Z") + 1m * minute)
   }
