@@ -62,10 +62,11 @@ fn among_the_stars(days: F64) -> (F64, F64) {
 fn radians(degrees: F64) -> F64 { degrees.floor_mod(360.0).to_radians() }
 
 // Returns how many degrees the air lifts the sun. The formula only holds down to about a degree
-// below the horizon, so a lower sun gets that much.
+// below the horizon. From there the lift fades to nothing at the nadir.
 fn refraction(true_height: F64) -> F64 {
   height = true_height.max_ignoring_nan(-1.0)
-  0.017 / (height + 10.3 / (height + 5.11)).to_radians().tan()
+  fade = if true_height < -1.0 { (90.0 + true_height) / 89.0 } else { 1.0 }
+  fade * 0.017 / (height + 10.3 / (height + 5.11)).to_radians().tan()
 }
 
 // Returns the patch for the minute that has this position at its middle.
