@@ -109,6 +109,16 @@ test "a run replaces the card of each site, even one with no scenes, and no othe
   })
 }
 
+test "a survey that has its card's name isn't replaced by the card" with scenarios {
+  with_tool(() => {
+    write_file("cards/mill-yard.html", london)
+    ran = run_command("cards/mill-yard.html {options}")
+    expect read_file("cards/mill-yard.html") == london
+    expect ran
+      == refusal(2, "the card for Mill Yard would replace cards/mill-yard.html, which is an input")
+  })
+}
+
 test "names can't add markup to a card, or move it out of its folder" with scenarios {
   with_tool(() => {
     write_file("odd.txt", "site: ../<script>\nposition: 0, 0\ntime zone: UTC\ncamera: <script>, 0")
