@@ -119,6 +119,29 @@ test "a survey that has its card's name isn't replaced by the card" with scenari
   })
 }
 
+test "any input, under any card's name and by any path, stops the run untouched" with scenarios {
+  with_tool(() => {
+    var inputs: List<(Text, Text)> = [
+      ("london.txt", london),
+      ("pier.txt", "site: Pier\nposition: 0, 0\ntime zone: UTC"),
+      ("scenes.csv", scene_list),
+    ]
+    cards = ["mill-yard", "heath-ridge", "pier"]
+    taken = each(cards)
+    moved = each(0..inputs.size)
+    inputs[moved].0 = "cards/{taken}.html"
+    for (path, text) in inputs { write_file(path, text) }
+
+    files = "{inputs[0].0} {inputs[1].0} --scenes {inputs[2].0}"
+    ran = run_command("{files} --dates 2027-06-14 --out {each("cards", "./cards/")}")
+    for (path, text) in inputs { expect read_file(path) == text }
+    expect ran.exit_code == 2 and ran.stdout == ""
+    for name in cards {
+      expect name == taken or read_file("cards/{name}.html") is none
+    }
+  })
+}
+
 test "names can't add markup to a card, or move it out of its folder" with scenarios {
   with_tool(() => {
     write_file("odd.txt", "site: ../<script>\nposition: 0, 0\ntime zone: UTC\ncamera: <script>, 0")
