@@ -24,6 +24,7 @@
 5. If the light is right for long enough, I'm told, and I'm given the whole of that time.
 6. The times on a card are what a clock at the site shows, on one of my shooting dates.
 7. A mistake in a survey or the scene list is reported with its line, and no card is written.
+8. A run never changes my surveys or my scene list.
 
 ## Other rules
 

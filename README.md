@@ -17,7 +17,8 @@ camera, such as:
 
 You can give several surveys, and any dates from 2000 to 2099. It exits with 0 if the cards were
 written, even if a scene has no window. It exits with 1 for a mistake in a file, 2 for a wrong option
-or a file that can't be read as UTF-8, and 3 if it can't write.
+or a file that can't be read as UTF-8, and 3 if it can't write. An `--out` folder in which a card would
+replace one of the inputs is a wrong option.
 
 ## A survey
 

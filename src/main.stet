@@ -27,12 +27,15 @@ Options is cli.Cli {
 }
 
 // Each case holds the message for the user.
-type Failure = bad_input(Text) | read_failed(Text) | write_failed(Text)
+type Failure = bad_input(Text) | bad_option(Text) | read_failed(Text) | write_failed(Text)
 
-// No card is written unless the surveys and the scene list were accepted, and nothing is ever
-// removed, renamed or written in any other way.
-claim before io.save(_, _, _) { read_sites returned _ and read_shots returned _ }
-claim never uses files except [io.read_text, io.make_folders, io.save]
+// No card is written unless the surveys and the scene list were accepted and are out of its way,
+// and nothing is ever removed, renamed or written in any other way.
+claim before io.save(_, _, _) {
+  read_sites returned _ and read_shots returned _ and check_inputs_are_spared returned _
+}
+
+claim never uses files except [io.read_text, io.is_same_file, io.make_folders, io.save]
 
 fn read_text(file: cli.File) -> Text {
   io.read_text(file.path()) catch e { fail Failure.read_failed("{e}") }
@@ -70,15 +73,32 @@ fn read_shots(file: cli.File, sites: [Site]) -> List<Shot> {
   scenes.read(text, sites) catch e { fail mistake_in(file, e) }
 }
 
+fn card_path(folder: Path, site: Site) -> Path { "{folder}/{card.file_name(site.name)}" }
+
+fn check_inputs_are_spared(options: Options, sites: [Site]) {
+  for input in options.surveys + [options.scenes] {
+    for site in sites {
+      is_in_the_way = io.is_same_file(input.path(), card_path(options.out.path(), site)) catch e {
+        fail Failure.write_failed("{e}")
+      }
+
+      if is_in_the_way {
+        fail Failure.bad_option(
+          "the card for {site.name} would replace {input.text()}, which is an input"
+        )
+      }
+    }
+  }
+}
+
 // Returns a summary of each card.
 fn write_cards(folder: Path, sites: [Site], shots: [Shot], dates: Dates) -> List<Text> {
   io.make_folders(folder)
   var summaries = List<Text>()
   for site in sites {
     site_plan = plan.for_site(site, shots, dates)
-    name = card.file_name(site.name)
-    io.save("{folder}/{name}", card.page(site_plan).text())
-    summaries.push(summary.of(site_plan, name))
+    io.save(card_path(folder, site), card.page(site_plan).text())
+    summaries.push(summary.of(site_plan, card.file_name(site.name)))
   }
 
   summaries
@@ -87,6 +107,7 @@ fn write_cards(folder: Path, sites: [Site], shots: [Shot], dates: Dates) -> List
 fn run(options: Options) {
   sites = read_sites(options.surveys)
   shots = read_shots(options.scenes, sites)
+  check_inputs_are_spared(options, sites)
   summaries = write_cards(options.out.path(), sites, shots, options.dates) catch e {
     fail Failure.write_failed("{e}")
   }
@@ -107,7 +128,7 @@ fn main() -> u8 {
   run(options) catch failure {
     return match failure {
       :bad_input(message) => report(1, message)
-      :read_failed(message) => report(2, message)
+      :bad_option(message) | :read_failed(message) => report(2, message)
       :write_failed(message) => report(3, message)
     }
   }
