@@ -181,6 +181,15 @@ test "an hour is marked where the sun is when the site's clocks show it" {
   }
 }
 
+test "noon is marked at noon on a day when the clocks go back by half an hour" {
+  plan = plan_of("position: -31.55, 159.08\ntime zone: Australia/Lord_Howe", "2027-04-04")
+  noon = sun.position(plan.site.place, time.parse("2027-04-04T12:00:00+10:30") else panic("a time"))
+  for diagram in diagrams_of(plan) {
+    marks = diagram.labels("#fff")
+    expect marks.any(((shown, spot)) => shown == "12" and spot.is_at(noon.bearing, noon.height))
+  }
+}
+
 test "both paths have their hours, unless one's would cover the other's" {
   (dates, noons) = each(("2027-06-21,2027-12-21", 2), ("2027-06-21,2027-06-22", 1))
   for diagram in diagrams_of(plan_of(london, dates)) {
