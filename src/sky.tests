@@ -1,4 +1,5 @@
 import time
+import zone { LocalTime }
 import ./card
 import ./samples { between, plan_of }
 
@@ -188,6 +189,51 @@ test "noon is marked at noon on a day when the clocks go back by half an hour" {
     marks = diagram.labels("#fff")
     expect marks.any(((shown, spot)) => shown == "12" and spot.is_at(noon.bearing, noon.height))
   }
+}
+
+// Whether the sun is at this spot when the site's clocks show this hour on this date.
+fn is_hour(site: Site, day: Day, shown: Str, spot: Spot) -> Bool {
+  hour = shown.to_int() else panic("that's an hour")
+  clock = LocalTime.read("{day.date}T{hour.zero_pad(2)}:00:00") else panic("that's a time")
+  moments: List<Moment> = match site.zone.to_moment(clock) {
+    :unique(moment) => [moment]
+    :ambiguous(first, second) => [first, second]
+    :skipped(_, _) => []
+  }
+
+  moments.any(moment => {
+    position = sun.position(site.place, moment)
+    spot.is_at(position.bearing, position.height)
+  })
+}
+
+test "however the clocks change, each number is where the sun is at that hour" {
+  (name, date) = each(
+    ("Europe/London", "2027-03-28"),
+    ("Europe/London", "2027-10-31"),
+    ("America/Santiago", "2027-09-05"),     // It has no midnight.
+    ("America/Nuuk", "2027-03-27"),         // It has no 23:00.
+    ("Antarctica/Troll", "2027-10-31"),     // The change is two hours.
+    ("Pacific/Chatham", "2027-09-26"),      // The change is at 02:45.
+    ("Australia/Lord_Howe", "2027-04-04"),  // These are half an hour.
+    ("Australia/Lord_Howe", "2027-10-03"),
+    ("America/Caracas", "2016-05-01"),
+  )
+
+  // The sun circles a pole, so it's up at every hour at one of them.
+  var count = 0
+  for latitude in [-90, 90] {
+    plan = plan_of("position: {latitude}, 0\ntime zone: {name}", date)
+    for diagram in diagrams_of(plan) {
+      for (shown, spot) in diagram.labels("#fff") {
+        if shown == "unknown" { continue }
+        expect is_hour(plan.site, plan.days[0], shown, spot)
+        count += 1
+      }
+    }
+  }
+
+  expect count >= 2 * 23
 }
 
 test "both paths have their hours, unless one's would cover the other's" {
