@@ -183,8 +183,11 @@ fn View.sun_path(self, site: Site, day: Day, is_dashed: Bool) -> Html {
 fn View.hours(self, site: Site, days: [Day]) -> List<Html> {
   var shapes = List<Html>(), marked = List<Point>()
   for day in days {
-    for hour in 0..day.period.minutes().ceil_div(60) {
-      moment = day.period.start + 1h * hour
+    for minute in 0..day.period.minutes() {
+      // Clocks can change by half an hour, so hours can't be counted from midnight.
+      moment = day.period.start + 1m * minute
+      if site.zone.to_local(moment).time.minute != 0 { continue }
+
       position = sun.position(site.place, moment)
       point = @point(position.bearing, position.height)
       is_crowded = marked.any(other => (point.x - other.x).hypot(point.y - other.y) < 19.0)
