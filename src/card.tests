@@ -118,6 +118,14 @@ test "a card says where its site is, and which way each camera truly faces" {
   expect facts(plan_of(wall + "declination: -3").site).text().contains("declination of 3° W.")
 }
 
+test "a card says which date the hours on its diagrams are for" {
+  // The two paths lie on each other, and the clocks change between them.
+  plan = plan_of("position: 51.5, 0\ntime zone: Europe/London", "2027-03-27..2027-03-28")
+  expect words(diagrams(plan).text()).contains(
+    "The numbers are hours, in filled circles for Sun 28 Mar 2027, and open ones for Sat 27 Mar 2027."
+  )
+}
+
 test "a card's footer gives the angles that its windows were found by" {
   expect words(page(plan_of(wall)).text()).contains(
     "Light from behind is direct sun within 45° of where the camera faces, and light from the side"
