@@ -236,6 +236,27 @@ test "however the clocks change, each number is where the sun is at that hour" {
   expect count >= 2 * 23
 }
 
+type DayOfYear = Int where 0 <= it < 365
+
+test "a filled circle has an hour of the solid path's date, and an open one of the dashed's" (
+  first: DayOfYear,
+  second: DayOfYear,
+) {
+  new_year = time.Date.parse("2027-01-01") else panic("that's a date")
+  dates = [first, second].map(n => "{time.Date.from_day_number(new_year.day_number() + n)}")
+  plan = plan_of(each(london, sydney), dates.join(","))
+  days = outermost_days(plan)
+  for diagram in diagrams_of(plan) {
+    filled = diagram.labels("#fff").filter(((shown, _)) => shown != "unknown")
+    expect filled.size >= 7
+    for (shown, spot) in filled { expect is_hour(plan.site, days[0], shown, spot) }
+
+    open = diagram.labels(sun_color)
+    expect diagram.dots("#fff").size == open.size
+    for (shown, spot) in open { expect is_hour(plan.site, days[1], shown, spot) }
+  }
+}
+
 test "both paths have their hours, unless one's would cover the other's" {
   (dates, noons) = each(("2027-06-21,2027-12-21", 2), ("2027-06-21,2027-06-22", 1))
   for diagram in diagrams_of(plan_of(london, dates)) {
