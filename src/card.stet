@@ -77,12 +77,18 @@ fn diagrams(plan: Plan) -> Html {
     cameras.push("<li>{camera.name}, facing {angles.label(camera.facing)}</li>")
   }
 
-  paths = sky.outermost_days(plan).map(day => wording.date(day.date)).join(", and dashed for ")
+  dates = sky.outermost_days(plan).map(day => wording.date(day.date))
+  circles: Text = match dates {
+    [solid, dashed] => ", in filled circles for {solid}, and open ones for {dashed}"
+    else => ""
+  }
+
   """
     <figure>{sky.panorama(plan)}</figure>
     <figure class="beside">{sky.overhead(plan)}<figcaption>
     <h3>Cameras</h3><ol>{cameras}</ol>
-    <h3>Sun</h3><p>Its path is drawn for {paths}. The numbers on it are hours.</p>
+    <h3>Sun</h3><p>Its path is drawn for {dates.join(", and dashed for ")}.
+    The numbers are hours{circles}.</p>
     <h3>Skyline</h3><p>Each small dot is a reading. {unmeasured(plan.site)}</p>
     <p><small>The round diagram is a map, with the horizon at its rim and the sky overhead at its
     center.</small></p>

@@ -179,10 +179,11 @@ fn View.sun_path(self, site: Site, day: Day, is_dashed: Bool) -> Html {
   "<path d='{path}' fill='none' stroke='{sun_color}' stroke-width='2' stroke-dasharray='{dashes}'/>"
 }
 
-// Marks the sun at each hour, except where that would crowd an earlier mark.
+// Marks the sun at each hour, except where that would crowd an earlier mark. Two paths can lie on
+// each other while their clocks differ, so the second day's circles are open.
 fn View.hours(self, site: Site, days: [Day]) -> List<Html> {
   var shapes = List<Html>(), marked = List<Point>()
-  for day in days {
+  for index, day in days {
     for minute in 0..day.period.minutes() {
       // Clocks can change by half an hour, so hours can't be counted from midnight.
       moment = day.period.start + 1m * minute
@@ -194,14 +195,19 @@ fn View.hours(self, site: Site, days: [Day]) -> List<Html> {
       if position.height < 0 or is_crowded { continue }
 
       marked.push(point)
-      shapes.extend([
-        dot(point, 10, sun_color),
-        label(point, site.zone.format("%-H", moment), "#fff"),
-      ])
+      shapes.append(hour_mark(point, site.zone.format("%-H", moment), is_open: index > 0))
     }
   }
 
   shapes
+}
+
+fn hour_mark(at: Point, hour: Str, is_open: Bool) -> List<Html> {
+  if is_open {
+    [dot(at, 10, sun_color), dot(at, 9, "#fff"), label(at, hour, sun_color)]
+  } else {
+    [dot(at, 10, sun_color), label(at, hour, "#fff")]
+  }
 }
 
 fn points_text(points: [Point]) -> Text {

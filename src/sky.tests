@@ -258,9 +258,10 @@ test "a filled circle has an hour of the solid path's date, and an open one of t
 }
 
 test "both paths have their hours, unless one's would cover the other's" {
-  (dates, noons) = each(("2027-06-21,2027-12-21", 2), ("2027-06-21,2027-06-22", 1))
+  (dates, open_noons) = each(("2027-06-21,2027-12-21", 1), ("2027-06-21,2027-06-22", 0))
   for diagram in diagrams_of(plan_of(london, dates)) {
-    expect diagram.labels("#fff").count(((shown, _)) => shown == "12") == noons
+    expect diagram.labels("#fff").count(((shown, _)) => shown == "12") == 1
+    expect diagram.labels(sun_color).count(((shown, _)) => shown == "12") == open_noons
   }
 }
 
