@@ -48,6 +48,16 @@ test "a spreadsheet's export is read as it is" {
   expect read(text, sites()) == [shot("4; the row", "Gate", :shade, 250_00, 30)]
 }
 
+test "other columns are ignored, whatever they're called, and so is an empty first row" {
+  text = each(
+    "scene,site,camera,light,minutes,Notes,notes\n1,Mill Yard,Door,side,5,a,b",
+    "scene,site,camera,light,minutes, , \n1,Mill Yard,Door,side,5,,",
+    "scene;site;camera;light;minutes;a, b, c, d, e, f, g\n1;Mill Yard;Door;side;5;a, b",
+    ",,,,\nscene,site,camera,light,minutes\n1,Mill Yard,Door,side,5",
+  )
+  expect read(text, sites()) == [shot("1", "Door", :side, 10_00, 5)]
+}
+
 fn complaint(text: Str) -> Text {
   _ = read(text, sites()) catch e { return "{e.line}: {e.message}" }
   "accepted"
