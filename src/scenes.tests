@@ -58,6 +58,43 @@ test "other columns are ignored, whatever they're called, and so is an empty fir
   expect read(text, sites()) == [shot("1", "Door", :side, 10_00, 5)]
 }
 
+// Few values, so that headings are often the same.
+table Remark | cell: Str {
+  empty      | ""
+  space      | " "
+  notes      | "Notes"
+  lower      | "notes"
+  commas     | "a, b, c, d, e, f, g, h, i, j, k, l"
+  semicolons | "a; b; c; d; e; f; g; h; i; j; k; l"
+  quoted     | "6\" heels\nand a hat"
+}
+
+type Remarks = List<(u8, Remark, Remark)> where it.size <= 5
+type EmptyRows = List<u8> where it.size <= 3
+
+test "no other column or empty row changes what's read" (remarks: Remarks, empty_rows: EmptyRows) {
+  var rows: List<List<Text>> = [
+    ["scene", "site", "camera", "light", "minutes"],
+    ["1", "Mill Yard", "Door", "side", "5"],
+    ["2", "Mill Yard", "Gate", "shade", "10"],
+  ]
+  for (position, heading, value) in remarks {
+    at = Int(position) % (rows[0].size + 1)
+    for index in 0..rows.size {
+      rows[index].insert(at, if index == 0 { heading.cell } else { value.cell })
+    }
+  }
+
+  for position in empty_rows {
+    rows.insert(Int(position) % (rows.size + 1), List.filled(rows[0].size, Text("")))
+  }
+
+  var writer = csv.Writer.for_programs(each<csv.Separator>(',', ';', '\t', '|'))
+  for row in rows { writer.write_row(row) }
+  expect read(writer.take_text(), sites())
+    == [shot("1", "Door", :side, 10_00, 5), shot("2", "Gate", :shade, 250_00, 10)]
+}
+
 fn complaint(text: Str) -> Text {
   _ = read(text, sites()) catch e { return "{e.line}: {e.message}" }
   "accepted"
