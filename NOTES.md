@@ -46,4 +46,5 @@
   mistake, so a site can't be spread over two surveys.
 - A run replaces its own cards, each in one piece, and leaves any other file in the folder alone.
 - Only the first mistake that's found is reported. In a survey, that needn't be the topmost one.
-- Two columns of a scene list can't have the same name, even if they'd be ignored.
+- A scene list's cells may be separated by commas, semicolons, tabs or bars. Empty rows are skipped,
+  and any other row needs as many cells as the header. Only ignored columns can share a name.

@@ -9,6 +9,9 @@ import ./windows { Length, Light, Request }
 pub data Shot { scene: Text, site: Text, camera: Text, request: Request }
 
 const columns: [Str; 5] = ["scene", "site", "camera", "light", "minutes"]
+const separators: [csv.Separator; 4] = [',', ';', '\t', '|']
+
+data Row { line: Int, header: [Text], cells: [Text] }
 
 // Returns the shots in the list's order. A scene that names no camera has one for each at its site.
 pub fn read(text: Str, sites: [Site]) -> List<Shot> {
@@ -18,22 +21,65 @@ pub fn read(text: Str, sites: [Site]) -> List<Shot> {
 }
 
 fn read_rows(text: Str, sites: [Site]) -> List<Shot> {
-  var rows = csv.named_reader(text, csv.guess_separator(text))
-  rows.rename_columns(name => unicode.name_key(name))
-  if columns.first_where(column => not rows.names.has(column)) is some(missing) {
-    fail mistake_in(rows, "no `{missing}` column (expected {columns.join(", ")})")
-  }
-
+  var reader = csv.reader(text, separator_of(text))
+  header = read_header(edit reader)
   var shots = List<Shot>()
-  while rows.next() {
-    // A spreadsheet saves an empty row as a line of commas.
-    if not rows.row.all(cell => cell.is_blank()) { shots.append(read_scene(rows, sites)) }
+  while next_row(edit reader) {
+    row = Row { line: reader.line, header, cells: reader.row }
+
+    // A stray separator would otherwise move the cells after it into other columns.
+    if row.cells.size != header.size {
+      fail mistake_in(row, "a row has a different number of cells than the header")
+    }
+
+    shots.append(read_scene(row, sites))
   }
 
   shots
 }
 
-fn read_scene(row: csv.Reader, sites: [Site]) -> List<Shot> {
+// It's the one that gives a header. If none does, a guess decides which mistake is reported.
+fn separator_of(text: Str) -> csv.Separator {
+  for separator in separators {
+    var reader = csv.reader(text, separator)
+    _ = read_header(edit reader) catch _ { continue }
+    return separator
+  }
+
+  csv.guess_separator(text)
+}
+
+// Returns each column's name. The ones that are ignored can be called anything.
+fn read_header(edit reader: csv.Reader) -> List<Text> {
+  names: List<Text> = if next_row(edit reader) {
+    reader.row.map(name => unicode.name_key(name))
+  } else {
+    []
+  }
+
+  for column in columns {
+    message: Text = match names.count(name => name == column) {
+      0 => "no `{column}` column (expected {columns.join(", ")})"
+      1 => continue
+      else => "two columns have the same name, `{column}`"
+    }
+
+    fail Mistake { line: reader.line, message }
+  }
+
+  names
+}
+
+// Skips empty rows, which a spreadsheet saves as lines of commas. Returns false at the end.
+fn next_row(edit reader: csv.Reader) -> Bool {
+  while reader.next() {
+    if not reader.row.all(cell => cell.is_blank()) { return true }
+  }
+
+  false
+}
+
+fn read_scene(row: Row, sites: [Site]) -> List<Shot> {
   scene = cell(row, "scene")
   if scene.is_empty() { fail mistake_in(row, "the scene needs a name or a number") }
 
@@ -56,7 +102,7 @@ fn read_scene(row: csv.Reader, sites: [Site]) -> List<Shot> {
   })
 }
 
-fn cameras_for(row: csv.Reader, site: Site) -> List<Camera> {
+fn cameras_for(row: Row, site: Site) -> List<Camera> {
   if site.cameras.is_empty() {
     fail mistake_in(row, "{site.name} has no cameras in its survey")
   }
@@ -80,8 +126,9 @@ table light_named(word: Str) -> Light? {
 
 fn read_length(text: Str) -> Length? { Length.of(try text.to_int()) }
 
-fn cell(row: csv.Reader, column: Str) -> Str {
-  unicode.trim(row.get(column) else panic("the header was checked"))
+fn cell(row: Row, column: Str) -> Str {
+  at = row.header.find_where(name => name == column) else panic("the header was checked")
+  unicode.trim(row.cells[at])
 }
 
-fn mistake_in(row: csv.Reader, message: Str) -> Mistake { Mistake { line: row.line, message } }
+fn mistake_in(row: Row, message: Str) -> Mistake { Mistake { line: row.line, message } }

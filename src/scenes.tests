@@ -114,7 +114,9 @@ test "a mistake is reported with its line" {
     (header + "1,Mill Yard,,front,5", "2: the light has to be behind, side or shade"),
     (header + "1,Mill Yard,,side,0", "2: minutes has to be"),
     (header + "1,Mill Yard,,side,1.5", "2: minutes has to be"),
-    (header + "1,Mill Yard,,side", "2: "),
+    (header + "1,Mill Yard,,side", "2: a row has a different number of cells"),
+    (header + "1,Mill Yard,,side,1,5", "2: a row has a different number of cells"),
+    (";;;;\nscene;site;camrea;light;minutes", "2: no `camera` column"),
     (header + "1,Mill Yard,,side,5\n\"2,Mill Yard,,side,5", "3: "),
   )
   expect complaint(text).first_bytes(expected.size) == expected
