@@ -28,3 +28,48 @@ test "a time is what the clocks show, even if they jump across midnight" {
   day = day_of(zone, zone.to_local(at(start)).date)
   expect times(zone, day, Period { start: at(start), end: at(end) }) == expected
 }
+
+// Reads a time such as "09:30", "24:00 GMT" or "2 Nov 00:00 GMT" as if it were UTC, and returns it
+// with its zone's abbreviation, if it has one.
+fn read_back(text: Str, heading: Date) -> (Moment, Text?) {
+  words = text.words().list()
+  is_dated = not words[0].has(':')
+  midnight = [-24h, 0h, 24h, 48h]
+      .map(shift => heading.start_of_day() + shift)
+      .first_where(start => {
+        if is_dated {
+          zones.format("%-d %b", start) == "{words[0]} {words[1]}"
+        } else {
+          start == heading.start_of_day()
+        }
+      })
+    else panic("that date isn't near the heading's")
+
+  rest = words[if is_dated { 2 } else { 0 }..]
+  [hour, minute] = rest[0].split(':').filter_map(part => part.to_int()) else panic("that's a time")
+  (midnight + 1h * hour + 1m * minute, rest.get(1).map(name => Text(name)))
+}
+
+test "around every clock change in every zone, a printed time reads back as its own moment" {
+  for name in tzdata.names() {
+    zone = tzdata.load(name) else panic("that's a zone")
+
+    // From 2040, each year has the same rules.
+    var last = at("2000-01-01T00:00:00Z")
+    while zone.next_change(last) is some(change) and time.date(change).year < 2040 {
+      heading = zone.to_local(change - 1m).date
+      day = day_of(zone, heading)
+      for moment in [change - 1m, change, change + 30m, day.end] {
+        printed = times(zone, day, Period { start: day.start, end: moment }).cut_text("–").1 else ""
+        (shown, abbreviation) = read_back(printed, heading)
+
+        // A time at which the clocks change can be given by the old ones or the new.
+        expect [zone.offset_at(moment - 1s), zone.offset_at(moment)].any(offset => {
+          abbreviation == offset.name and shown - 1s * offset.seconds == moment
+        })
+      }
+
+      last = change
+    }
+  }
+}
