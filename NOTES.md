@@ -36,7 +36,7 @@
 - On a day when the clocks change, each time has its zone's abbreviation. The zones' rules are built
   into the program, so a change in the law needs a new build.
 - Until 2010, a few zones, such as Newfoundland's, turned their clocks back across midnight. The
-  repeated time counts as part of the later date.
+  repeated time counts as part of the later date, and is printed with the earlier one.
 - Bearings and heights are rounded to 0.01°. Two different heights at one bearing are a mistake.
 - Names of sites, cameras, fields and columns ignore case. A camera's name can't have a comma.
 - `back`, `backlight`, `sidelight` and `open shade` are accepted as lights too.

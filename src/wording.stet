@@ -25,8 +25,12 @@ pub fn times(zone: Zone, day: Period, period: Period) -> Text {
 }
 
 fn clock(zone: Zone, day: Period, moment: Moment, suffix: Str) -> Text {
-  if moment == day.end { return zone.format("24:00{suffix}", moment - 1m) }
-  prefix = if day.start <= moment < day.end { "" } else { "%-d %b " }
+  // Clocks can jump across midnight, so a day needn't end at 24:00, or keep one date throughout.
+  if moment == day.end and zone.format("%H:%M", moment - 1m) == "23:59" {
+    return zone.format("24:00{suffix}", moment - 1m)
+  }
+
+  prefix = if zone.to_local(moment).date == zone.to_local(day.start).date { "" } else { "%-d %b " }
   zone.format("{prefix}%H:%M{suffix}", moment)
 }
 

@@ -53,10 +53,8 @@ fn read_back(text: Str, heading: Date) -> (Moment, Text?) {
 test "around every clock change in every zone, a printed time reads back as its own moment" {
   for name in tzdata.names() {
     zone = tzdata.load(name) else panic("that's a zone")
-
-    // From 2040, each year has the same rules.
     var last = at("2000-01-01T00:00:00Z")
-    while zone.next_change(last) is some(change) and time.date(change).year < 2040 {
+    while zone.next_change(last) is some(change) and time.date(change).year < 2100 {
       heading = zone.to_local(change - 1m).date
       day = day_of(zone, heading)
       for moment in [change - 1m, change, change + 30m, day.end] {
