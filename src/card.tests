@@ -60,6 +60,16 @@ test "a card has a row for each date, even in the polar night" {
       + " | Tue 21 Dec 2027 | the sun doesn't clear the horizon"
 }
 
+test "a date that the clocks skipped has no window, and says why" {
+  lines = "position: -89, 0\ntime zone: Pacific/Apia\ncamera: C, 0\nmax gap: 120\n"
+    + "skyline: 0, 60\nskyline: 120, 60\nskyline: 240, 60"
+  plan = plan_of(lines, "2011-12-29..2011-12-31", "1,S,C,shade,5")
+  expect under("Usable windows", plan).contains("Fri 30 Dec 2011 | no window |")
+  expect under("The sun, day by day", plan)
+    .contains("Fri 30 Dec 2011 | the clocks skip this date |")
+  expect not page(plan).text().contains("NaN")
+}
+
 test "a card names every gap that wasn't measured, and nothing that was" {
   (bearings, max_gap, expected) = each<(List<Int>, Int, Str)>(
     ([], 45, "There are too few, so every direction is unknown."),
