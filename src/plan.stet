@@ -127,6 +127,11 @@ pub fn Offer.windows_in(self, day: Day) -> [Period] {
     result.has(window) == (@windows.has(window) and window.overlaps(day.period))
   }
 
+  // Nobody is sent to shoot on a date that has none of the window's time.
+  claim every window in result {
+    max(window.start, day.period.start) < min(window.end, day.period.end)
+  }
+
   later = @windows[@windows.partition_point(window => window.end <= day.period.start)..]
   later[..later.partition_point(window => window.start < day.period.end)]
 }
