@@ -157,6 +157,7 @@ fn day_row(zone: Zone, day: Day) -> Html {
     }
   }
 
+  if day.period.is_empty() { lines.push("the clocks skip this date") }
   if lines.is_empty() { lines.push("the sun doesn't clear the horizon") }
   row(day, timeline.bar(zone, day, []), lines)
 }

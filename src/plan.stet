@@ -8,7 +8,7 @@ import ./site { Site }
 import ./track { Period, Spell, Track, are_in_order, is_usable, minute_at }
 import ./windows { Request }
 
-// A date at the site. It lasts 23 or 25 hours when the clocks change.
+// A date at the site. It lasts 23 or 25 hours when the clocks change, and is empty if they skip it.
 pub data Day { date: Date, period: Period, spells: List<Spell> }
 
 // The windows for a shot, in order. The numbers are minutes, and explain why there are no more.
@@ -131,6 +131,8 @@ pub fn Offer.windows_in(self, day: Day) -> [Period] {
   claim every window in result {
     max(window.start, day.period.start) < min(window.end, day.period.end)
   }
+
+  if day.period.is_empty() { return @windows[..0] }
 
   later = @windows[@windows.partition_point(window => window.end <= day.period.start)..]
   later[..later.partition_point(window => window.start < day.period.end)]

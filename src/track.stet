@@ -14,7 +14,11 @@ pub fn Period.minutes(self) -> Int {
   (@end - @start).seconds() / 60
 }
 
-pub fn Period.overlaps(self, other: Period) -> Bool { @start < other.end and other.start < @end }
+pub fn Period.is_empty(self) -> Bool { @start >= @end }
+
+pub fn Period.overlaps(self, other: Period) -> Bool {
+  max(@start, other.start) < min(@end, other.end)
+}
 
 // A period in which the sunlight doesn't change.
 pub data Spell { period: Period, sunlight: Sunlight }
