@@ -78,8 +78,9 @@ and dates as they were read, it's proved of every plan that:
   readings that it's between are joined, and below it for sun or above it for shade.
 - A scene's windows are in order, never overlap, and lie within the shooting dates. A date lasts from
   when the site's clocks first reach it until they first reach a later one.
-- The plan's days are exactly the shooting dates, and each time that a day lists has the sunlight
-  that it was judged to have. That a day leaves no minute out is only tested.
+- The plan's days are exactly the shooting dates. A day has each of its minutes once, with the
+  sunlight that it was judged to have. This needs days to start on whole minutes, which is checked on
+  every call.
 
 It's also proved that no card is saved until the surveys and the scene list have been accepted, and
 that the program never removes a file. No proof rules out a crash.

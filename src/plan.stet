@@ -35,7 +35,7 @@ pub fn for_site(site: Site, shots: [Shot], dates: Dates) -> Plan {
   claim every offer in result.offers { offer.has_only_usable_time(site, dates.runs) }
   claim every offer in result.offers { offer.has_all_usable_time(site, dates.runs) }
 
-  // The days are the shooting dates, and what they say of each minute's sunlight is true.
+  // The days are the shooting dates, and they give the true sunlight for each of their minutes.
   claim result.days.map(day => day.date) == dates.runs.flat_map(run => run.dates())
   claim every day in result.days { day.is_true(site) }
 
@@ -160,5 +160,6 @@ pub spec fn Offer.has_all_usable_time(self, site: Site, runs: [Run]) -> Bool {
 
 pub spec fn Day.is_true(self, site: Site) -> Bool {
   @period == period_of(site, @date, @date)
+    and @period.is_filled_by(@spells)
     and every spell in @spells { spell.is_true(site.place, site.skyline) }
 }

@@ -128,15 +128,26 @@ pub fn Track.period_of(self, span: Span) -> Period {
   Period { start: @period.start + 1m * span.start, end: @period.start + 1m * span.end }
 }
 
+// Whether one of its minutes starts or ends at this moment.
+fn Track.has_edge_at(self, moment: Moment) -> Bool {
+  @period.start <= moment <= @period.end
+    and (moment.micros() - @period.start.micros()) % 60_000_000 == 0
+}
+
 // Divides a part of the track wherever its sunlight changes.
 pub fn Track.spells(self, period: Period) -> List<Spell> {
+  require @has_edge_at(period.start) and @has_edge_at(period.end) and period.start <= period.end
+
   claim every spell in result { spell.is_true(@place, @skyline) }
+  claim period.is_filled_by(result)
 
   first = Period { start: @period.start, end: period.start }.minutes()
   end = first + period.minutes()
   var at = first, spells = List<Spell>()
   while at < end {
     invariant every spell in spells { spell.is_true(@place, @skyline) }
+    invariant first <= at <= end
+    invariant Period { start: period.start, end: @period.start + 1m * at }.is_filled_by(spells)
 
     sunlight = @minutes[at].sunlight
     size = @minutes[at..end].find_where(minute => minute.sunlight != sunlight) else (end - at)
@@ -160,6 +171,14 @@ pub spec fn Period.is_part_of(self, whole: Period) -> Bool {
     and @start < @end
     and (@start.micros() - whole.start.micros()) % 60_000_000 == 0
     and (@end.micros() - whole.start.micros()) % 60_000_000 == 0
+}
+
+// Whether the spells follow one another from its start to its end, in whole minutes.
+pub spec fn Period.is_filled_by(self, spells: [Spell]) -> Bool {
+  (every i, spell in spells {
+    spell.period.is_part_of(self)
+      and spell.period.start == if i == 0 { @start } else { spells[i - 1].period.end }
+  }) and @end == if spells.is_empty() { @start } else { spells[spells.size - 1].period.end }
 }
 
 pub spec fn are_in_order(periods: [Period]) -> Bool {
