@@ -44,6 +44,10 @@ pub fn Arc.overlaps(self, other: Arc) -> Bool {
     if @has(bearing) and other.has(bearing) { result }
   }
 
+  claim if result {
+    any bearing: Bearing { @has(bearing) and other.has(bearing) }
+  }
+
   @has(other.start) or other.has(@start)
 }
 

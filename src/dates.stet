@@ -38,6 +38,7 @@ pub Dates is FromText {
 
 pub fn Run.dates(self) -> List<Date> {
   claim every date: Date { result.has(date) == (@first <= date <= @last) }
+  claim every i, date in result { date.day_number() == @first.day_number() + i }
 
   @first.through(@last)
 }

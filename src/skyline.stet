@@ -24,12 +24,24 @@ pub table Sunlight | label: Str {
   down             | "sun down"
 }
 
-pub fn Skyline.new(max_gap: MaxGap) -> Skyline { Skyline { max_gap } }
+pub fn Skyline.new(max_gap: MaxGap) -> Skyline {
+  claim result.readings.is_empty() and result.max_gap == max_gap
+
+  Skyline { max_gap }
+}
 
 // Returns false, and changes nothing, if the bearing already has another height.
 pub fn Skyline.add(edit self, reading: Reading) -> Bool {
+  claim result == every earlier in old @readings {
+    earlier.bearing != reading.bearing or earlier.height == reading.height
+  }
+
   claim result == @readings.has(reading)
   claim every earlier in old @readings { @readings.has(earlier) }
+
+  // No direction comes to count as measured, except by this reading.
+  claim every kept in @readings { kept == reading or (old @readings).has(kept) }
+  claim @max_gap == old @max_gap
 
   at = @readings.find_where(other => other.bearing >= reading.bearing) else @readings.size
   if at < @readings.size and @readings[at].bearing == reading.bearing {
