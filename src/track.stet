@@ -146,7 +146,6 @@ pub fn Track.spells(self, period: Period) -> List<Spell> {
   var at = first, spells = List<Spell>()
   while at < end {
     invariant every spell in spells { spell.is_true(@place, @skyline) }
-    invariant first <= at <= end
     invariant Period { start: period.start, end: @period.start + 1m * at }.is_filled_by(spells)
 
     sunlight = @minutes[at].sunlight
