@@ -6,13 +6,25 @@
   that unmeasured directions are unknown. Taken literally, the sun would nearly always be in an
   unknown direction. So two neighboring readings up to 45° apart are joined, and the skyline between
   them is taken to be somewhere between their two heights. A wider gap is unknown. A survey can set
-  its own limit. Anything taller or lower that stands between two joined readings goes unseen.
+  its own limit. Anything taller or lower that stands between two joined readings goes unseen. Even
+  a flat roof looks higher at its middle: read as 30° at two corners 45° apart, it's 32° between
+  them, and a window can start 8 minutes early. A smaller default gap would need more readings.
 - **Is "light from behind" behind the subject or behind the camera?** It's taken to be behind the
   subject, as a film crew means by backlight, so the camera looks toward the sun.
 - **How wide are "behind" and "the side"?** Behind is within 45° of where the camera points, and the
   side is 45° to 135° away on either hand. A sun more than 60° up is top light, and is neither.
 - **What is open shade?** The sun is up, and the skyline hides it. Twilight doesn't count.
 - **Is a compass bearing true or magnetic?** It's true, unless the survey gives a declination.
+- **Does a sun on the horizon count, where the skyline is lower than level?** It doesn't. The sun is
+  down until its center is 0.5° up. That usually costs minutes, but on a hill at Tromsø with a skyline
+  of -1°, 18 January has over two hours of sun, and its card says that the sun doesn't clear the
+  horizon. The alternative is to trust such readings, though the air bends that light unpredictably.
+- **Should a time zone that doesn't fit the position be a mistake?** Any zone is accepted. So Los
+  Angeles without its longitude's minus sign gets a card with sun at night, and `EST` for New York is
+  an hour behind all summer. A check could catch the first, but would refuse a camp that keeps a
+  distant zone.
+- **Should every mistake be listed?** Only the first that's found is reported, and in a survey that
+  needn't be the topmost one. So a file with several mistakes takes several runs.
 
 ## Rules that must always hold
 
@@ -30,13 +42,13 @@
 
 - The sun is treated as reaching 0.5° from its center, to cover its disc and a minute's movement. So
   windows start and end a few minutes on the safe side. Nothing more is allowed for a scout's error.
-- The sun is down until all of that patch is above the level horizon, even where the skyline is lower.
 - A window ends as its last time begins, so 09:00–09:30 is 30 minutes.
 - A window may pass midnight if both dates are shooting dates. It's then listed under each.
 - On a day when the clocks change, each time has its zone's abbreviation. The zones' rules are built
   into the program, so a change in the law needs a new build.
 - Until 2010, a few zones, such as Newfoundland's, turned their clocks back across midnight. The
   repeated time counts as part of the later date, and is printed with the earlier one.
+- A date that the site's clocks skipped has no windows, and its row says so.
 - Bearings and heights are rounded to 0.01°. Two different heights at one bearing are a mistake.
 - Names of sites, cameras, fields and columns ignore case. A camera's name can't have a comma.
 - `back`, `backlight`, `sidelight` and `open shade` are accepted as lights too.
@@ -44,7 +56,7 @@
 - Every site gets a card, even if it has no scenes or no readings. A scene's site needs a camera.
 - A card is named after its site's letters and digits. Two sites with the same card name are a
   mistake, so a site can't be spread over two surveys.
-- A run replaces its own cards, each in one piece, and leaves any other file in the folder alone.
-- Only the first mistake that's found is reported. In a survey, that needn't be the topmost one.
+- A run replaces its own cards, each in one piece, and leaves any other file in the folder alone. It
+  stops at a card that it can't write, such as a link, and the later sites keep their old cards.
 - A scene list's cells may be separated by commas, semicolons, tabs or bars. Empty rows are skipped,
   and any other row needs as many cells as the header. Only ignored columns can share a name.

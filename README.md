@@ -18,7 +18,8 @@ camera, such as:
 You can give several surveys, and any dates from 2000 to 2099. It exits with 0 if the cards were
 written, even if a scene has no window. It exits with 1 for a mistake in a file, 2 for a wrong option
 or a file that can't be read as UTF-8, and 3 if it can't write. An `--out` folder in which a card would
-replace one of the inputs is a wrong option.
+replace one of the inputs is a wrong option. Each year of consecutive dates takes about 20 MB of
+memory.
 
 ## A survey
 
@@ -83,15 +84,16 @@ and dates as they were read, it's proved of every plan that:
   every call.
 
 It's also proved that no card is saved until the surveys and the scene list have been accepted, and
-that the program never removes a file. No proof rules out a crash.
+that the program never removes a file. Noticing that a card would replace an input is only tested. No
+proof rules out a crash.
 
 The rest is only tested:
 
 | What | How |
 |-|-|
 | Where the sun is, and its patch | Against published values, and the patch's size at every height. |
-| Reading the files and the dates, and finding mistakes | By examples, and with damaged files. |
-| The times that are printed, and clock changes | By examples. Every zone is checked for changes that aren't whole minutes. |
+| Reading the files and the dates, and finding mistakes | By examples, with damaged files, and with generated extra columns. |
+| The times that are printed, and clock changes | By reading them back around every change in every zone, which also has to be in whole minutes. |
 | The longest run, and the time that was left out | Against a plain walk through the site's clock, on generated plans. |
 | The words on a card, including its list of unmeasured gaps | By examples that read finished cards. |
 | The bars and diagrams | By reading colors and positions back from the SVG. No test renders a page. |
