@@ -177,3 +177,25 @@ test "names can't send control codes to the terminal" with scenarios {
     expect ran.exit_code == 0 and ran.stdout.count("[2J") == 3 and not ran.stdout.contains("\u{1b}")
   })
 }
+
+// Runs the command on one survey, and a scene list with one row.
+fn run_on(survey_text: Str, row: Str, dates: Str) -> CommandResult {
+  write_file("survey.txt", survey_text)
+  write_file("scenes.csv", "scene,site,camera,light,minutes\n{row}\n")
+  run_command("survey.txt --scenes scenes.csv --dates {dates} --out cards")
+}
+
+const depot = "site: Depot\nposition: 51.5, -0.1\ntime zone: Europe/London\ncamera: Wide, 180\n"
+
+test "a flat roof gives no sun until it's cleared in the middle, and no more shade" with scenarios {
+  roof = "skyline: 114, 30\nskyline: 158, 30\nskyline: 202, 30\nskyline: 246, 30\n"
+  with_tool(() => {
+    (date, light, verdict) = each(
+      ("2027-03-02", "behind", "no window: the sun is too close to the skyline to call"),
+      ("2027-03-08", "behind", "1 window, up to 1 h 51 min"),
+      ("2027-03-02", "shade", "2 windows, up to 3 h 11 min"),
+    )
+    expect run_on(depot + roof, "1,Depot,Wide,{light},60", date)
+      == CommandResult { stdout: "Depot (depot.html)\n  1  Wide  {light} for 1 h  {verdict}\n" }
+  })
+}
