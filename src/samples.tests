@@ -1,5 +1,6 @@
 // Sites, plans and readers of markup that several modules' tests share.
 import time
+import ./angles
 import ./dates { Dates }
 import ./plan { Plan }
 import ./scenes
@@ -23,6 +24,33 @@ pub fn hours(start: Int, end: Int) -> Period {
   midnight = time.parse("{equinox}T00:00:00Z") else panic("that's a time")
   Period { start: midnight + 1h * start, end: midnight + 1h * end }
 }
+
+// Searches along a straight edge for its greatest height, by README.md's formula, and rounds that
+// up. Takes the heights of its ends, and the angle between their bearings.
+pub fn plain_top(left: Int, right: Int, gap: Int) -> Int {
+  if left.abs() == 90_00 or right.abs() == 90_00 { return max(left, right) }
+
+  var from = 0.0, to = radians(gap)
+  for _ in 0..50 {
+    (a, b) = (from + (to - from) / 3.0, to - (to - from) / 3.0)
+    if edge_height(left, right, gap, a) < edge_height(left, right, gap, b) {
+      from = a
+    } else {
+      to = b
+    }
+  }
+
+  // An edge that's level at its higher end mustn't be rounded up for the floats' own error.
+  peak = edge_height(left, right, gap, from).to_degrees() * 100.0 - 1e-10
+  max(max(left, right), peak.ceil().to_int() else panic("that's a height"))
+}
+
+fn edge_height(left: Int, right: Int, gap: Int, turn: F64) -> F64 {
+  sum = radians(left).tan() * (radians(gap) - turn).sin() + radians(right).tan() * turn.sin()
+  (sum / radians(gap).sin()).atan()
+}
+
+pub fn radians(angle: Int) -> F64 { angles.to_degrees(angle).to_radians() }
 
 // Returns each piece of the text that comes between these two.
 pub fn between(text: Str, open: Str, close: Str) -> List<Text> {

@@ -1,7 +1,7 @@
 import time
 import zone { LocalTime }
 import ./card
-import ./samples { between, plan_of }
+import ./samples { between, plain_top, plan_of }
 
 fn plan_with(lines: Str, dates: Str = "2027-06-21") -> Plan {
   plan_of("position: 51.5, 0\ntime zone: UTC\n{lines}", dates)
@@ -314,9 +314,21 @@ fn plain_color(heights: Map<Int, Int>, max_gap: Int, bearing: Int, height: Int) 
   bearings = heights.keys()
   left = bearings.min_by(other => (bearing - other).floor_mod(360)) else return color(:unknown)
   right = bearings.min_by(other => (other - bearing).floor_mod(360)) else return color(:unknown)
-  if left == right or (right - left).floor_mod(360) > max_gap { return color(:unknown) }
-  if height > max(heights[left], heights[right]) { return sky_color }
+  gap = (right - left).floor_mod(360)
+  if gap == 0 or gap > max_gap { return color(:unknown) }
+  top = plain_top(heights[left] * 100, heights[right] * 100, gap * 100)
+  if height * 100 > top { return sky_color }
   color(if height < min(heights[left], heights[right]) { :blocked } else { :uncertain })
+}
+
+test "a flat roof is too close to call from its corners' height up to its top" {
+  for diagram in diagrams_of(plan_of(each(london, sydney) + "skyline: 158, 30\nskyline: 202, 30")) {
+    bands = between(diagram.svg, "<polygon", "/>").filter(tag => tag.contains(color(:uncertain)))
+    corners = bands.flat_map(tag => points_in(attribute(tag, "points")))
+    for (bearing, height) in [(158_00, 30_00), (158_00, 31_92), (202_00, 30_00), (202_00, 31_92)] {
+      expect corners.any(corner => diagram.spot(corner).is_at(bearing, height))
+    }
+  }
 }
 
 test "each wide gap has a sign in its middle" {

@@ -1,3 +1,5 @@
+import ./samples { plain_top, radians }
+
 // Takes bearings and heights in whole degrees.
 fn skyline_of(readings: [(Int, Int)], max_gap: Int = 45) -> Skyline {
   var skyline = Skyline(max_gap * 100)
@@ -74,7 +76,7 @@ fn plain_sunlight(readings: [Reading], max_gap: Int, sun: Patch) -> Sunlight {
     right = readings.min_by(r => (r.bearing - bearing - 1).floor_mod(360_00)) else return :unknown
     gap = (right.bearing - left.bearing).floor_mod(360_00)
     if gap == 0 or gap > max_gap { return :unknown }
-    heights.extend([left.height, right.height])
+    heights.extend([left.height, right.height, plain_top(left.height, right.height, gap)])
   }
 
   if heights.all(height => height < sun.bottom) { return :direct }
@@ -97,6 +99,59 @@ test "agrees with a plain version" (points: List<(Point, Level)>, max_gap: Point
       arc = Arc { start: angles.bearing_of(point * 30_00 + offset), width: 10 }
       sun = Patch { arc, bottom, top: bottom + 10 }
       expect skyline.sunlight(sun) == plain_sunlight(kept, max_gap * 15_00, sun)
+    }
+  }
+}
+
+// Returns the light for a sun whose lowest point is here, between two joined readings.
+fn light_between(left: Reading, right: Reading, bearing: Bearing, bottom: Height) -> Sunlight {
+  var skyline = Skyline(179_00)
+  for reading in [left, right] { _ = skyline.add(reading) }
+  skyline.sunlight(Patch { arc: Arc { start: bearing, width: 0 }, bottom, top: bottom })
+}
+
+// Returns how far east, north and up a point is from the scout.
+fn in_space(seen: Reading, distance: Int) -> [F64; 3] {
+  (bearing, height) = (radians(seen.bearing), radians(seen.height))
+  level = F64(distance) * height.cos()
+  [level * bearing.sin(), level * bearing.cos(), F64(distance) * height.sin()]
+}
+
+type Gap = Int where 1 <= it <= 179_00
+type Meters = Int where 1 <= it <= 100
+
+test "no part of a direct sun is behind a beam between two joined readings" (
+  left: Reading,
+  gap: Gap,
+  height: Height,
+  distances: (Meters, Meters),
+) {
+  right = Reading { bearing: angles.bearing_of(left.bearing + gap), height }
+  (start, end) = (in_space(left, distances.0), in_space(right, distances.1))
+  for percent in 0..=100 {
+    point = List.filled_by(3, i => start[i] + (end[i] - start[i]) * F64(percent) / 100.0)
+    bearing = angles.bearing_of(angles.from_degrees(point[0].atan2(point[1]).to_degrees()))
+    seen = angles.from_degrees(point[2].atan2(point[0].hypot(point[1])).to_degrees())
+    expect light_between(left, right, bearing, seen) != :direct
+  }
+}
+
+type WholeGap = Int where 1 <= it <= 179
+type WholeHeight = Int where -90 <= it <= 90
+
+test "all the way between two readings, the sun is direct just above their top and no lower" (
+  start: Bearing,
+  gap: WholeGap,
+  heights: (WholeHeight, WholeHeight),
+) {
+  left = Reading { bearing: start, height: heights.0 * 100 }
+  right = Reading { bearing: angles.bearing_of(start + gap * 100), height: heights.1 * 100 }
+  top = plain_top(left.height, right.height, gap * 100)
+  for turn in [1, gap * 50, gap * 100 - 1] {
+    bearing = angles.bearing_of(start + turn)
+    expect light_between(left, right, bearing, top) == if top < 0 { :down } else { :uncertain }
+    if 0 <= top < 90_00 {
+      expect light_between(left, right, bearing, top + 1) == :direct
     }
   }
 }

@@ -10,8 +10,9 @@ import random
 import re
 import subprocess
 from datetime import date, datetime, timezone
+from functools import cache
 from itertools import groupby
-from math import asin, atan2, cos, degrees, radians, sin, tan
+from math import asin, atan, atan2, ceil, cos, degrees, radians, sin, tan
 from zoneinfo import ZoneInfo
 
 PLACES = [
@@ -47,16 +48,25 @@ def sun_at(latitude, longitude, timestamp):
     return bearing, apparent
 
 
+@cache
+def top(left, right, gap):
+    """The greatest height of a straight edge, found by looking at each hundredth of a degree."""
+    turns = (radians(hundredths / 100) for hundredths in range(1, 100 * gap))
+    peak = max(tan(radians(left)) * sin(radians(gap) - turn) + tan(radians(right)) * sin(turn) for turn in turns)
+    return max(left, right, ceil(100 * degrees(atan(peak / sin(radians(gap))))) / 100)
+
+
 def sunlight(skyline, bearing, height):
     left = min(skyline, key=lambda reading: (bearing - reading) % 360)
     right = min(skyline, key=lambda reading: (reading - bearing) % 360 or 360)
     if height <= 0:
         return "sun down"
-    if (right - left) % 360 > 45:
+    gap = (right - left) % 360
+    if gap > 45:
         return "unknown"
     if height < min(skyline[left], skyline[right]):
         return "shade"
-    return "direct sun" if height > max(skyline[left], skyline[right]) else "too close to call"
+    return "direct sun" if height > top(skyline[left], skyline[right], gap) else "too close to call"
 
 
 def has_light(skyline, light, facing, bearing, height):
