@@ -45,9 +45,19 @@ from north. Measure the skyline from where the actors will stand.
 | `declination` | Optional. How far east of true north the compass points, which is added to each bearing. |
 | `max gap` | Optional. Neighboring readings that are farther apart than this aren't joined. It's 45 by default. |
 
-Between two joined readings, the sun is **direct** above the higher one, **blocked** below the lower
-one, and otherwise **too close to call**. So take a reading at each peak and dip, and on both sides
-of a wall's edge. Any other direction is **unknown**, however high the sun is.
+Everywhere between two joined readings, the sun is **direct** only above their top, **blocked** below
+the lower one, and otherwise **too close to call**. Any other direction is **unknown**, however high
+the sun is.
+
+The **top** is the greatest height at which a straight edge from one reading to the other appears,
+rounded up to 0.01°. A flat roof that's 30° high at bearings 158 and 202 has a top of 31.92°. At
+bearing b, the edge's height h is given by:
+
+    tan h = (tan h1 · sin(b2 − b) + tan h2 · sin(b − b1)) / sin(b2 − b1)
+
+If the edge is highest at an end, or either reading is ±90°, the top is just the higher reading.
+Anything else between two readings, such as a chimney, goes unseen. So take a reading at each peak
+and dip, and on both sides of a wall's edge.
 
 ## The scene list
 
@@ -71,12 +81,13 @@ and dates as they were read, it's proved of every plan that:
 
 - Every minute of a window has the light in the table above, and no window is too short.
 - The sun is never direct while any part of it is behind a recorded point of the skyline, in a window
-  or in a day's times.
+  or in a day's times. It's only direct above the top of each pair of readings that it's between, and
+  a top is never below either reading. That a top clears the straight edge is only tested.
 - No window, in sun or in shade, relies on a direction that wasn't measured. Once the sun is up, a
   minute in which any part of it is in such a direction is judged unknown.
 - Every long enough run of minutes that have the light is offered, in one piece, for each of the
   site's scenes. A minute has the light if the whole patch is up and where the table says, and all the
-  readings that it's between are joined, and below it for sun or above it for shade.
+  readings that it's between are joined, with their tops below it for sun, or both above it for shade.
 - A scene's windows are in order, never overlap, and lie within the shooting dates. A date lasts from
   when the site's clocks first reach it until they first reach a later one.
 - The plan's days are exactly the shooting dates. A day has each of its minutes once, with the
@@ -92,6 +103,7 @@ The rest is only tested:
 | What | How |
 |-|-|
 | Where the sun is, and its patch | Against published values, and the patch's size at every height. |
+| The top between two readings | Against a search along the edge, and with the sun behind generated beams in space. |
 | Reading the files and the dates, and finding mistakes | By examples, with damaged files, and with generated extra columns. |
 | The times that are printed, and clock changes | By reading them back around every change in every zone, which also has to be in whole minutes. |
 | The longest run, and the time that was left out | Against a plain walk through the site's clock, on generated plans. |

@@ -55,7 +55,14 @@ pub fn from_degrees(degrees: F64) -> Int {
   (degrees * F64(degree)).round().to_int() else panic("an angle is a small, finite number")
 }
 
+// The same, but it rounds up.
+pub fn from_degrees_up(degrees: F64) -> Int {
+  (degrees * F64(degree)).ceil().to_int() else panic("an angle is a small, finite number")
+}
+
 pub fn to_degrees(angle: Int) -> F64 { F64(angle) / F64(degree) }
+
+pub fn to_radians(angle: Int) -> F64 { to_degrees(angle).to_radians() }
 
 // Returns an angle as people write it, such as 12.5°.
 pub fn label(angle: Int) -> Text { "{to_degrees(angle)}°" }

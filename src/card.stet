@@ -171,8 +171,10 @@ fn footer(site: Site) -> Html {
     <footer>Light from behind is direct sun within 45° of where the camera faces, and light from the
     side is 45° to 135° from it. Both need a sun below {angles.label(windows.highest_sun)}. In open
     shade, the sun is up but behind the skyline. Between readings up to
-    {angles.label(site.skyline.max_gap)} apart, the skyline is taken to stay between their two
-    heights, and a wider gap is unknown. Clouds aren't forecast.</footer>
+    {angles.label(site.skyline.max_gap)} apart, the sun is direct only above their top, which is the
+    greatest height at which a straight edge from one to the other appears. It's blocked below the
+    lower reading, and otherwise too close to call. A wider gap is unknown. Clouds aren't
+    forecast.</footer>
     """
 }
 

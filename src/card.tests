@@ -48,8 +48,8 @@ test "a day lists each time under its own sunlight, and under no other" {
 
 test "a card's direct sun starts only once the sun has cleared the wall" {
   expect under("The sun, day by day", plan_of(wall))
-    == "Sat 20 Mar 2027 | direct sun 08:09–12:00"
-      + " | shade 06:08–08:05 | too close to call 08:05–08:09 | unknown 12:00–18:07"
+    == "Sat 20 Mar 2027 | direct sun 08:16–12:00"
+      + " | shade 06:08–08:05 | too close to call 08:05–08:16 | unknown 12:00–18:07"
 }
 
 test "a card has a row for each date, even in the polar night" {
@@ -100,13 +100,13 @@ test "each scene has its own request, windows and doubts" {
   expect under("Usable windows", plan)
     == [
       "1 — East | Needs light from behind for 30 min. The camera faces 90°.",
-      "Sat 20 Mar 2027 | 08:09–10:06 (1 h 57 min) | Mon 21 Jun 2027 | no window",
+      "Sat 20 Mar 2027 | 08:16–10:06 (1 h 50 min) | Mon 21 Jun 2027 | no window",
       "Left out over all dates: 4 h 14 min with the sun in a direction that wasn't measured.",
-      "Left out over all dates: 4 min with the sun too close to the skyline to call.",
+      "Left out over all dates: 11 min with the sun too close to the skyline to call.",
       "2 — West | Needs open shade for 1 h. The camera faces 270°.",
       "Sat 20 Mar 2027 | 06:08–08:05 (1 h 57 min) | Mon 21 Jun 2027 | no window",
       "Left out over all dates: 18 h 7 min with the sun in a direction that wasn't measured.",
-      "Left out over all dates: 4 min with the sun too close to the skyline to call.",
+      "Left out over all dates: 11 min with the sun too close to the skyline to call.",
       "3 — West | Needs light from behind for 30 min. The camera faces 270°.",
       "There's no window: the skyline isn't measured where it matters.",
       "Left out over all dates: 8 h 11 min with the sun in a direction that wasn't measured.",
@@ -140,5 +140,12 @@ test "a card's footer gives the angles that its windows were found by" {
   expect words(page(plan_of(wall)).text()).contains(
     "Light from behind is direct sun within 45° of where the camera faces, and light from the side"
       + " is 45° to 135° from it. Both need a sun below 60°."
+  )
+}
+
+test "a card's footer gives the rule for the sun between two readings" {
+  expect words(page(plan_of(wall)).text()).contains(
+    "the sun is direct only above their top, which is the greatest height at which a straight edge"
+      + " from one to the other appears. It's blocked below the lower reading"
   )
 }

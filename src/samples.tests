@@ -1,6 +1,6 @@
 // Sites, plans and readers of markup that several modules' tests share.
 import time
-import ./angles
+import ./angles { to_radians }
 import ./dates { Dates }
 import ./plan { Plan }
 import ./scenes
@@ -8,7 +8,7 @@ import ./survey
 import ./track { Period }
 
 // On the equator at the equinox, the sun rises due east by 06:08 and climbs 15° an hour. This site
-// has a wall 30° high in the east, and nothing else is measured.
+// has a wall in the east, 30° high at its ends and 31.57° in its middle. Nothing else is measured.
 pub const wall = "position: 0, 0\ntime zone: UTC\nskyline: 70, 30\nskyline: 110, 30\n"
 pub const equinox = "2027-03-20"
 
@@ -30,7 +30,7 @@ pub fn hours(start: Int, end: Int) -> Period {
 pub fn plain_top(left: Int, right: Int, gap: Int) -> Int {
   if left.abs() == 90_00 or right.abs() == 90_00 { return max(left, right) }
 
-  var from = 0.0, to = radians(gap)
+  var from = 0.0, to = to_radians(gap)
   for _ in 0..50 {
     (a, b) = (from + (to - from) / 3.0, to - (to - from) / 3.0)
     if edge_height(left, right, gap, a) < edge_height(left, right, gap, b) {
@@ -46,11 +46,10 @@ pub fn plain_top(left: Int, right: Int, gap: Int) -> Int {
 }
 
 fn edge_height(left: Int, right: Int, gap: Int, turn: F64) -> F64 {
-  sum = radians(left).tan() * (radians(gap) - turn).sin() + radians(right).tan() * turn.sin()
-  (sum / radians(gap).sin()).atan()
+  sum = to_radians(left).tan() * (to_radians(gap) - turn).sin()
+    + to_radians(right).tan() * turn.sin()
+  (sum / to_radians(gap).sin()).atan()
 }
-
-pub fn radians(angle: Int) -> F64 { angles.to_degrees(angle).to_radians() }
 
 // Returns each piece of the text that comes between these two.
 pub fn between(text: Str, open: Str, close: Str) -> List<Text> {

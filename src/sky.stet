@@ -90,8 +90,8 @@ fn View.stretch(self, stretch: Stretch) -> List<Html> {
 
   // The diagrams end at the horizon.
   low = max(stretch.low, 0)
-  high = max(stretch.high, 0)
-  @band(stretch.arc, low, high, color(:uncertain)) + @band(stretch.arc, 0, low, color(:blocked))
+  top = max(stretch.top, 0)
+  @band(stretch.arc, low, top, color(:uncertain)) + @band(stretch.arc, 0, low, color(:blocked))
 }
 
 // A narrow gap has no room for a sign, and is left to its color.

@@ -7,14 +7,25 @@ pub data Reading { bearing: Bearing, height: Height }
 // The widest angle between two neighboring readings that still counts as measured.
 pub type MaxGap = Int where 0 <= it < half_turn
 
-pub type Skyline { pub readonly readings: List<Reading> = [], pub readonly max_gap: MaxGap }
+pub type Skyline {
+  pub readonly readings: List<Reading> = [],
+  pub readonly max_gap: MaxGap,
+  tops: List<Height> = [],  // From each reading to the next. They're too slow to find every minute.
+}
   claim every i in 0..@readings.size {
     every j in 0..i { @readings[j].bearing < @readings[i].bearing }
   }
+  claim @tops.size == @readings.size
+  claim every i in 0..@readings.size {
+    @tops[i] == top_between(@readings[i], next_reading(@readings, i))
+  }
+  claim every i in 0..@readings.size {
+    @tops[i] >= max(@readings[i].height, next_reading(@readings, i).height)
+  }
 
 // The skyline from one reading to the next, clockwise. If it's measured, it's taken to stay between
-// `low` and `high`. A sloping line would be a guess, since a wall's edge could be anywhere in it.
-pub data Stretch { arc: Arc, low: Height, high: Height, is_measured: Bool }
+// `low` and `top`. A sloping line would be a guess, since a wall's edge could be anywhere in it.
+pub data Stretch { arc: Arc, low: Height, top: Height, is_measured: Bool }
 
 pub table Sunlight | label: Str {
   direct           | "direct sun"
@@ -49,6 +60,9 @@ pub fn Skyline.add(edit self, reading: Reading) -> Bool {
   }
 
   @readings.insert(at, reading)
+  @tops.insert(at, top_between(reading, next_reading(@readings, at)))
+  before = if at > 0 { at - 1 } else { @readings.size - 1 }
+  @tops[before] = top_between(@readings[before], reading)
   true
 }
 
@@ -67,9 +81,7 @@ pub fn Skyline.stretches(self) -> List<Stretch> {
   }
 
   if @readings.is_empty() {
-    return [
-      Stretch { arc: Arc { start: 0, width: full_turn }, low: 0, high: 0, is_measured: false },
-    ]
+    return [Stretch { arc: Arc { start: 0, width: full_turn }, low: 0, top: 0, is_measured: false }]
   }
 
   stretches = List.filled_by(@readings.size, i => @stretch_after(i))
@@ -77,27 +89,53 @@ pub fn Skyline.stretches(self) -> List<Stretch> {
   stretches
 }
 
-fn Skyline.next_reading(self, i: Size) -> Reading {
-  @readings[if i + 1 < @readings.size { i + 1 } else { 0 }]
+// Returns the next reading, clockwise.
+fn next_reading(readings: [Reading], i: Size) -> Reading {
+  readings[if i + 1 < readings.size { i + 1 } else { 0 }]
 }
 
 fn Skyline.stretch_after(self, i: Size) -> Stretch {
   left = @readings[i]
-  right = @next_reading(i)
+  right = next_reading(@readings, i)
   width = if @readings.size == 1 { full_turn } else { clockwise(left.bearing, right.bearing) }
   Stretch {
     arc: Arc { start: left.bearing, width },
     low: min(left.height, right.height),
-    high: max(left.height, right.height),
+    top: @tops[i],
     is_measured: width <= @max_gap,
   }
+}
+
+// Returns the greatest height at which a straight edge between two readings appears, rounded up.
+// Even a level edge looks higher in its middle, which is nearer. It only means anything if they're
+// joined.
+pub fn top_between(left: Reading, right: Reading) -> Height {
+  claim result >= max(left.height, right.height)
+
+  higher = max(left.height, right.height)
+  if left.height.abs() == right_angle or right.height.abs() == right_angle { return higher }
+
+  gap = angles.to_radians(clockwise(left.bearing, right.bearing))
+  left_slope = angles.to_radians(left.height).tan()
+  right_slope = angles.to_radians(right.height).tan()
+
+  // It only peaks between its ends if it climbs away from both.
+  left_climb = right_slope - left_slope * gap.cos()
+  right_climb = left_slope - right_slope * gap.cos()
+  if left_climb <= 0.0 or right_climb <= 0.0 { return higher }
+
+  // At a turn t from the left, tan h = left_slope · cos t + left_climb / sin gap · sin t.
+  peak = left_slope.hypot(left_climb / gap.sin()).atan().to_degrees()
+
+  // The peak is above both ends, even if it's by less than a float can tell.
+  max(angles.from_degrees_up(peak), higher + 1)
 }
 
 // Says what light there is during a minute in which the sun stays inside this patch.
 pub fn Skyline.sunlight(self, sun: Patch) -> Sunlight {
   claim (result == :down) == (sun.bottom < 0)
 
-  // The sun is only direct above every reading that it passes, and only blocked below them all.
+  // The sun is only direct above every top that it passes, and only blocked below every reading.
   claim if result == :direct { @is_cleared_by(sun) }
   claim if result == :blocked { @hides(sun) }
 
@@ -139,7 +177,7 @@ pub fn Skyline.sunlight(self, sun: Patch) -> Sunlight {
     if not stretch.arc.overlaps(sun.arc) { continue }
     proof stretch_is_within(self, sun.arc, i)
     if not stretch.is_measured { return :unknown }
-    if sun.bottom <= stretch.high { is_above = false }
+    if sun.bottom <= stretch.top { is_above = false }
     if sun.top >= stretch.low { is_below = false }
   }
 
@@ -172,15 +210,16 @@ pub spec fn Skyline.measures(self, bearing: Bearing) -> Bool {
   }
 }
 
-// Whether the readings that flank any part of the arc are joined, and are from `low` to `high`.
+// Whether the readings that flank any part of the arc are joined, with neither below `low`, and
+// their top no higher than `high`.
 pub spec fn Skyline.stays_within(self, arc: Arc, low: Int, high: Int) -> Bool {
   @readings.size >= 2 and every bearing: Bearing {
     every left in @readings {
       every right in @readings {
         if arc.has(bearing) and @is_flanked_by(bearing, left, right) {
           gap_between(left, right) <= @max_gap
-            and low <= left.height <= high
-            and low <= right.height <= high
+            and low <= min(left.height, right.height)
+            and top_between(left, right) <= high
         }
       }
     }
@@ -192,7 +231,7 @@ pub spec fn Skyline.is_cleared_by(self, sun: Patch) -> Bool {
     if sun.arc.has(bearing) {
       any left in @readings {
         any right in @readings {
-          @is_measured_by(bearing, left, right) and max(left.height, right.height) < sun.bottom
+          @is_measured_by(bearing, left, right) and top_between(left, right) < sun.bottom
         }
       }
     }
@@ -215,7 +254,7 @@ pub spec fn Skyline.hides(self, sun: Patch) -> Bool {
 spec fn Skyline.stretches_are_below(self, sun: Patch, count: Int) -> Bool {
   every i in 0..min(count, @readings.size) {
     stretch = @stretch_after(i)
-    if stretch.arc.overlaps(sun.arc) { stretch.is_measured and stretch.high < sun.bottom }
+    if stretch.arc.overlaps(sun.arc) { stretch.is_measured and stretch.top < sun.bottom }
   }
 }
 
@@ -241,7 +280,7 @@ proof fn stretch_is_within(skyline: Skyline, arc: Arc, i: Size) {
   claim every low: Int {
     every high: Int {
       if skyline.stays_within(arc, low, high) {
-        stretch.is_measured and low <= stretch.low and stretch.high <= high
+        stretch.is_measured and low <= stretch.low and stretch.top <= high
       }
     }
   }
@@ -265,7 +304,7 @@ proof fn stretches_cover_the_sun(skyline: Skyline, sun: Patch) {
     0 <= i < count
       and (if sun.arc.has(bearing) { skyline.stretch_after(i).arc.overlaps(sun.arc) })
       and if skyline.stretch_after(i).is_measured {
-        skyline.is_measured_by(bearing, skyline.readings[i], skyline.next_reading(i))
+        skyline.is_measured_by(bearing, skyline.readings[i], next_reading(skyline.readings, i))
       }
   }
 }

@@ -1,4 +1,4 @@
-import ./samples { plain_top, radians }
+import ./samples { plain_top }
 
 // Takes bearings and heights in whole degrees.
 fn skyline_of(readings: [(Int, Int)], max_gap: Int = 45) -> Skyline {
@@ -27,6 +27,27 @@ test "the sun is direct above both readings, blocked below both, and uncertain b
   expect skyline.sunlight(sun_at(100, 0)) == :down
 }
 
+test "the top is the higher reading, unless an edge peaks between the two" {
+  (left, right, gap, top) = each(
+    (30_00, 30_00, 44_00, 31_92),
+    (10_00, 30_00, 42_00, 30_00),
+    (0, 0, 45_00, 0),
+    (-5_00, -5_00, 45_00, -5_00),
+    (0, 40_00, 90_00, 40_00),      // It's level as it reaches the higher end.
+    (45_00, 89_00, 89_00, 89_01),  // It peaks just short of that end.
+    (1, 1, 1, 2),
+    (-10_00, 20_00, 170_00, 47_99),
+    (89_99, 89_99, 179_00, 90_00),
+    (90_00, 10_00, 45_00, 90_00),
+    (-90_00, 10_00, 170_00, 10_00),
+  )
+  for (first, second) in [(left, right), (right, left)] {
+    start = Reading { bearing: 350_00, height: first }
+    end = Reading { bearing: angles.bearing_of(350_00 + gap), height: second }
+    expect top_between(start, end) == top
+  }
+}
+
 test "a gap that's too wide is unknown, however high or low the sun is" {
   height = each(1, 80)
   expect skyline_of([(90, 10), (136, 10)]).sunlight(sun_at(100, height)) == :unknown
@@ -35,6 +56,12 @@ test "a gap that's too wide is unknown, however high or low the sun is" {
 
   // Half of this sun is past the last reading.
   expect skyline_of([(90, 10), (120, 10)]).sunlight(sun_at(120, height)) == :unknown
+}
+
+test "opposite readings aren't joined, though an edge between them would pass overhead" {
+  height = each(-89, 0, 1, 89)
+  skyline = skyline_of([(0, height), (180, height)], max_gap: 179)
+  expect skyline.sunlight(sun_at(each(90, 270), 40)) == :unknown
 }
 
 test "no readings, or just one, measure nothing" {
@@ -112,7 +139,7 @@ fn light_between(left: Reading, right: Reading, bearing: Bearing, bottom: Height
 
 // Returns how far east, north and up a point is from the scout.
 fn in_space(seen: Reading, distance: Int) -> [F64; 3] {
-  (bearing, height) = (radians(seen.bearing), radians(seen.height))
+  (bearing, height) = (angles.to_radians(seen.bearing), angles.to_radians(seen.height))
   level = F64(distance) * height.cos()
   [level * bearing.sin(), level * bearing.cos(), F64(distance) * height.sin()]
 }

@@ -80,8 +80,8 @@ test "a card has the key, a bar with each scene's windows, and a bar for the day
   day: List<Text> = [
     "sun down 0–123",
     "shade 123–162",
-    "too close to call 162–163",
-    "direct sun 163–240",
+    "too close to call 162–165",
+    "direct sun 165–240",
     "unknown 240–362",
     "sun down 362–480",
   ]
