@@ -199,3 +199,44 @@ test "a flat roof gives no sun until it's cleared in the middle, and no more sha
       == CommandResult { stdout: "Depot (depot.html)\n  1  Wide  {light} for 1 h  {verdict}\n" }
   })
 }
+
+fn site_at(name: Str, position: Str, zone: Str) -> Text {
+  "site: {name}\nposition: {position}\ntime zone: {zone}\ncamera: Wide, 180\n"
+}
+
+const unmeasured_side =
+  "  1  Wide  side for 1 h  no window: the skyline isn't measured where it matters\n"
+
+test "a longitude that lost its minus sign is a mistake, and no card is written" with scenarios {
+  with_tool(() => {
+    lot = site_at("Lot", "34.05, 118.24", "America/Los_Angeles")
+    expect run_on(lot, "1,Lot,Wide,side,60", "2027-06-14") == refusal(
+      1,
+      "survey.txt:3: America/Los_Angeles is more than 4 hours from the sun's time at longitude"
+        + " 118.24 (west is negative)",
+    )
+    expect read_file("cards/lot.html") is none
+  })
+}
+
+test "a wide zone, one across the date line and an Antarctic camp's are accepted" with scenarios {
+  with_tool(() => {
+    sites = site_at("Lot", "34.05, -118.24", "America/Los_Angeles")
+      + site_at("Kashgar", "39.47, 75.99", "Asia/Shanghai")
+      + site_at("Atoll", "1.87, -157.43", "Pacific/Kiritimati")
+      + site_at("Camp", "-79.47, -112.09", "Pacific/Auckland")
+    stdout = "Lot (lot.html)\n{unmeasured_side}\nKashgar (kashgar.html)\n  no scenes\n"
+      + "\nAtoll (atoll.html)\n  no scenes\n\nCamp (camp.html)\n  no scenes\n"
+    expect run_on(sites, "1,Lot,Wide,side,60", "2027-06-14") == CommandResult { stdout }
+  })
+}
+
+test "a zone is judged on the earliest date, and may be exactly 4 hours out" with scenarios {
+  with_tool(() => {
+    ship = site_at("Ship", "40, -60", "Europe/London")
+    summer = run_on(ship, "1,Ship,Wide,side,60", "2027-06-14")
+    expect summer.exit_code == 1 and summer.stdout == "" and summer.stderr.contains("survey.txt:3:")
+    expect run_on(ship, "1,Ship,Wide,side,60", "2027-06-14,2027-01-14")
+      == CommandResult { stdout: "Ship (ship.html)\n{unmeasured_side}" }
+  })
+}
