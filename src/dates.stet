@@ -36,6 +36,13 @@ pub Dates is FromText {
   }
 }
 
+pub fn Dates.earliest(self) -> Date {
+  claim is_among(result, @runs)
+  claim every run in @runs { result <= run.first }
+
+  @runs[0].first
+}
+
 pub fn Run.dates(self) -> List<Date> {
   claim every date: Date { result.has(date) == (@first <= date <= @last) }
   claim every i, date in result { date.day_number() == @first.day_number() + i }

@@ -93,6 +93,9 @@ fn check_inputs_are_spared(options: Options, sites: [Site]) {
 
 // Returns a summary of each card.
 fn write_cards(folder: Path, sites: [Site], shots: [Shot], dates: Dates) -> List<Text> {
+  // If any site's zone doesn't fit its longitude, no card is written.
+  proved require every site in sites { site.has_fitting_zone(dates.earliest()) }
+
   io.make_folders(folder)
   var summaries = List<Text>()
   for site in sites {
