@@ -12,10 +12,6 @@
   down until its center is 0.5° up. That usually costs minutes, but on a hill at Tromsø with a skyline
   of -1°, 18 January has over two hours of sun, and its card says that the sun doesn't clear the
   horizon. The alternative is to trust such readings, though the air bends that light unpredictably.
-- **Should a time zone that doesn't fit the position be a mistake?** Any zone is accepted. So Los
-  Angeles without its longitude's minus sign gets a card with sun at night, and `EST` for New York is
-  an hour behind all summer. A check could catch the first, but would refuse a camp that keeps a
-  distant zone.
 - **Should every mistake be listed?** Only the first that's found is reported, and in a survey that
   needn't be the topmost one. So a file with several mistakes takes several runs.
 
@@ -31,6 +27,7 @@
 6. The times on a card are what a clock at the site shows, on one of my shooting dates.
 7. A mistake in a survey or the scene list is reported with its line, and no card is written.
 8. A run never changes my surveys or my scene list.
+9. If a site's zone doesn't fit its longitude, no card is written.
 
 ## Other rules
 

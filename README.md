@@ -39,11 +39,16 @@ from north. Measure the skyline from where the actors will stand.
 |-|-|
 | `site` | The site's name. The lines below it belong to it. |
 | `position` | Latitude and longitude. South and west are negative. |
-| `time zone` | Its name in the tz database. |
+| `time zone` | Its name in the tz database. It has to fit the longitude. |
 | `camera` | A name, and the bearing that the camera faces. Repeat it for each camera. |
 | `skyline` | A bearing, and the skyline's height above level there. Repeat it, in any order. |
 | `declination` | Optional. How far east of true north the compass points, which is added to each bearing. |
 | `max gap` | Optional. Neighboring readings that are farther apart than this aren't joined. It's 45 by default. |
+
+A zone's offset from UTC, at 12:00 UTC on the earliest shooting date, is compared with the longitude,
+at 15° an hour, the shorter way around a 24-hour clock. More than 4 hours apart is a mistake. Sites
+south of 60° S aren't checked, since Antarctic camps keep distant zones. Smaller slips pass, such as
+a lost sign near Greenwich or the date line, or `EST` for New York.
 
 Everywhere between two joined readings, the sun is **direct** only above their top, **blocked** below
 the lower one, and otherwise **too close to call**. Any other direction is **unknown**, however high
@@ -94,9 +99,10 @@ and dates as they were read, it's proved of every plan that:
   sunlight that it was judged to have. This needs days to start on whole minutes, which is checked on
   every call.
 
-It's also proved that no card is saved until the surveys and the scene list have been accepted, and
-that the program never removes a file. Noticing that a card would replace an input is only tested. No
-proof rules out a crash.
+It's also proved that no card is saved until the surveys and the scene list have been accepted and
+every site's zone has been found to fit, and that the program never removes a file. The sum that says
+whether a zone fits is only tested, and so is noticing that a card would replace an input. No proof
+rules out a crash.
 
 The rest is only tested:
 
@@ -104,6 +110,7 @@ The rest is only tested:
 |-|-|
 | Where the sun is, and its patch | Against published values, and the patch's size at every height. |
 | The top between two readings | Against a search along the edge, and with the sun behind generated beams in space. |
+| Whether a zone fits | At the edges of the rule, and against the sun's height at noon, for generated zones and longitudes. |
 | Reading the files and the dates, and finding mistakes | By examples, with damaged files, and with generated extra columns. |
 | The times that are printed, and clock changes | By reading them back around every change in every zone, which also has to be in whole minutes. |
 | The longest run, and the time that was left out | Against a plain walk through the site's clock, on generated plans. |

@@ -3,6 +3,7 @@
 import cli
 import io
 import system
+import time { Date }
 import ./card
 import ./dates { Dates }
 import ./mistake { Mistake }
@@ -45,13 +46,16 @@ fn mistake_in(file: cli.File, mistake: Mistake) -> Failure {
   :bad_input("{file.text()}:{mistake.line}: {mistake.message}")
 }
 
-fn read_sites(surveys: [cli.File]) -> List<Site> {
+fn read_sites(surveys: [cli.File], first_date: Date) -> List<Site> {
   claim if succeeds { io.read_text never failed and survey.read never failed }
+  claim if succeeds {
+    every site in result { site.has_fitting_zone(first_date) }
+  }
 
   var sites = List<Site>(), file_names = Set<Text>()
   for file in surveys {
     text = read_text(file)
-    found = survey.read(text) catch e { fail mistake_in(file, e) }
+    found = survey.read(text, first_date) catch e { fail mistake_in(file, e) }
     for (line, site) in found {
       name = card.file_name(site.name)
       if not file_names.add(name) {
@@ -108,7 +112,7 @@ fn write_cards(folder: Path, sites: [Site], shots: [Shot], dates: Dates) -> List
 }
 
 fn run(options: Options) {
-  sites = read_sites(options.surveys)
+  sites = read_sites(options.surveys, options.dates.earliest())
   shots = read_shots(options.scenes, sites)
   check_inputs_are_spared(options, sites)
   summaries = write_cards(options.out.path(), sites, shots, options.dates) catch e {

@@ -219,6 +219,17 @@ test "a longitude that lost its minus sign is a mistake, and no card is written"
   })
 }
 
+test "one site's unfitting zone stops every card, even if it has no scenes" with scenarios {
+  with_tool(() => {
+    write_file("cards/mill-yard.html", "the old card")
+    write_file("lot.txt", site_at("Lot", "34.05, 118.24", "America/Los_Angeles"))
+    ran = run_command("london.txt lot.txt {options}")
+    expect ran.exit_code == 1 and ran.stdout == "" and ran.stderr.contains("lot.txt:3: ")
+    expect card_called("mill-yard") == "the old card"
+    expect read_file("cards/heath-ridge.html") is none
+  })
+}
+
 test "a wide zone, one across the date line and an Antarctic camp's are accepted" with scenarios {
   with_tool(() => {
     sites = site_at("Lot", "34.05, -118.24", "America/Los_Angeles")

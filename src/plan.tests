@@ -1,19 +1,15 @@
 import tzdata
 import ./samples
-import ./scenes
 import ./skyline { Sunlight }
 import ./sun
-import ./survey
 import ./wording
 import ./angles
 
 // Plans one scene for a camera, at a site whose skyline is level all around.
 fn plan_for(place: Str, zone: Str, height: Int, facing: Int, scene: Str, dates: Str) -> Plan {
-  var text = "site: S\nposition: {place}\ntime zone: {zone}\ncamera: C, {facing}\n"
-  for bearing in 0..360 by 45 { text.add("skyline: {bearing}, {height}\n") }
-  site = survey.read(text)[0].1
-  shots = scenes.read("scene,site,camera,light,minutes\n1,S,C,{scene}", [site])
-  for_site(site, shots, Dates.read(dates) else panic("those are dates"))
+  var lines = "position: {place}\ntime zone: {zone}\ncamera: C, {facing}\n"
+  for bearing in 0..360 by 45 { lines.add("skyline: {bearing}, {height}\n") }
+  samples.plan_of(lines, dates, "1,S,C,{scene}")
 }
 
 // Lists the windows under each day.

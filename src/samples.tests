@@ -11,12 +11,14 @@ import ./track { Period }
 // has a wall in the east, 30° high at its ends and 31.57° in its middle. Nothing else is measured.
 pub const wall = "position: 0, 0\ntime zone: UTC\nskyline: 70, 30\nskyline: 110, 30\n"
 pub const equinox = "2027-03-20"
+pub const first_date = time.Date { year: 2027, month: 3, day: 20 }
 
 // Takes the lines of a survey for a site called S, and the rows of a scene list.
 pub fn plan_of(lines: Str, dates: Str = equinox, rows: Str = "") -> Plan {
-  site = survey.read("site: S\n{lines}")[0].1
+  shooting = Dates.read(dates) else panic("those are dates")
+  site = survey.read("site: S\n{lines}", shooting.earliest())[0].1
   shots = scenes.read("scene,site,camera,light,minutes\n{rows}", [site])
-  plan.for_site(site, shots, Dates.read(dates) else panic("those are dates"))
+  plan.for_site(site, shots, shooting)
 }
 
 // Takes hours from the start of the equinox, in UTC.

@@ -1,3 +1,4 @@
+import ./samples { first_date }
 import ./survey
 
 const header = "scene,site,camera,light,minutes\n"
@@ -13,7 +14,7 @@ fn sites() -> List<Site> {
     position: 50.8, -0.14
     time zone: Europe/London
     """
-  survey.read(text).map(((_, site)) => site) catch _ { panic("that's a survey") }
+  survey.read(text, first_date).map(((_, site)) => site) catch _ { panic("that's a survey") }
 }
 
 fn shot(scene: Str, camera: Str, light: Light, facing: Int, minutes: Int) -> Shot {

@@ -208,22 +208,22 @@ fn is_hour(site: Site, day: Day, shown: Str, spot: Spot) -> Bool {
 }
 
 test "however the clocks change, each number is where the sun is at that hour" {
-  (name, date) = each(
-    ("Europe/London", "2027-03-28"),
-    ("Europe/London", "2027-10-31"),
-    ("America/Santiago", "2027-09-05"),     // It has no midnight.
-    ("America/Nuuk", "2027-03-27"),         // It has no 23:00.
-    ("Antarctica/Troll", "2027-10-31"),     // The change is two hours.
-    ("Pacific/Chatham", "2027-09-26"),      // The change is at 02:45.
-    ("Australia/Lord_Howe", "2027-04-04"),  // These are half an hour.
-    ("Australia/Lord_Howe", "2027-10-03"),
-    ("America/Caracas", "2016-05-01"),
+  (name, longitude, date) = each(
+    ("Europe/London", 0, "2027-03-28"),
+    ("Europe/London", 0, "2027-10-31"),
+    ("America/Santiago", -71, "2027-09-05"),     // It has no midnight.
+    ("America/Nuuk", -52, "2027-03-27"),         // It has no 23:00.
+    ("Antarctica/Troll", 3, "2027-10-31"),       // The change is two hours.
+    ("Pacific/Chatham", -177, "2027-09-26"),     // The change is at 02:45.
+    ("Australia/Lord_Howe", 159, "2027-04-04"),  // These are half an hour.
+    ("Australia/Lord_Howe", 159, "2027-10-03"),
+    ("America/Caracas", -67, "2016-05-01"),
   )
 
   // The sun circles a pole, so it's up at every hour at one of them.
   var count = 0
   for latitude in [-90, 90] {
-    plan = plan_of("position: {latitude}, 0\ntime zone: {name}", date)
+    plan = plan_of("position: {latitude}, {longitude}\ntime zone: {name}", date)
     for diagram in diagrams_of(plan) {
       for (shown, spot) in diagram.labels("#fff") {
         if shown == "unknown" { continue }

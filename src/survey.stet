@@ -1,10 +1,11 @@
 // Reads a scout's survey, in which each line is "field: value". README.md describes the fields.
+import time { Date }
 import tzdata
 import unicode
 import zone { Zone }
 import ./angles { Bearing, degree }
 import ./mistake { Mistake }
-import ./site { Camera, Site, is_same_name }
+import ./site { Camera, Site, is_same_name, max_hours_from_sun }
 import ./skyline { Reading, Skyline }
 import ./sun { Place }
 
@@ -26,8 +27,12 @@ data Entry { line: Int, field: Field, value: Text }
 // A `site` line, and the lines from there to the next one.
 data Section { heading: Entry, entries: List<Entry> = [] }
 
-// Returns each site, with the line on which it starts.
-pub fn read(text: Str) -> List<(Int, Site)> {
+// Returns each site, with the line on which it starts. Zones are judged on the first shooting date.
+pub fn read(text: Str, first_date: Date) -> List<(Int, Site)> {
+  claim if succeeds {
+    every found in result { found.1.has_fitting_zone(first_date) }
+  }
+
   var sections = List<Section>()
   for index, line in text.trim_prefix("\u{feff}").lines() {
     content = unicode.trim(line)
@@ -46,7 +51,7 @@ pub fn read(text: Str) -> List<(Int, Site)> {
     fail Mistake { line: 1, message: "this survey has no `site:` line" }
   }
 
-  sections.map(section => (section.heading.line, section.site()))
+  sections.map(section => (section.heading.line, section.site(first_date)))
 }
 
 fn read_entry(line: Int, content: Str) -> Entry {
@@ -60,7 +65,9 @@ fn read_entry(line: Int, content: Str) -> Entry {
   Entry { line, field, value: unicode.trim(value) }
 }
 
-fn Section.site(self) -> Site {
+fn Section.site(self, first_date: Date) -> Site {
+  claim if succeeds { result.has_fitting_zone(first_date) }
+
   if @heading.value.is_empty() { fail @heading.mistake("the site needs a name") }
 
   declination = match @optional(:declination) {
@@ -68,7 +75,7 @@ fn Section.site(self) -> Site {
     none => 0
   }
 
-  Site {
+  site = Site {
     name: @heading.value,
     place: @required(:position).place(),
     zone: @required(:time_zone).time_zone(),
@@ -76,6 +83,16 @@ fn Section.site(self) -> Site {
     cameras: @cameras(declination),
     skyline: @skyline(declination),
   }
+
+  if not site.has_fitting_zone(first_date) {
+    entry = @required(:time_zone)
+    fail entry.mistake(
+      "{entry.value} is more than {max_hours_from_sun} hours from the sun's time at longitude"
+        + " {site.place.longitude.without_exponent()} (west is negative)"
+    )
+  }
+
+  site
 }
 
 fn Section.all(self, field: Field) -> List<Entry> { @entries.filter(entry => entry.field == field) }

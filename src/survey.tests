@@ -1,11 +1,14 @@
+import ./samples { first_date }
+
 const yard = "site: Yard\nposition: 51.5, -0.12\ntime zone: Europe/London\n"
 
-fn yard_with(lines: Str) -> Site { read(yard + lines)[0].1 }
+fn yard_with(lines: Str) -> Site { read(yard + lines, first_date)[0].1 }
 
 test "a survey can hold several sites, in a scout's own spelling" {
   sites = read(
     "\u{feff}# Tuesday\r\n\r\n{yard}Camera : Gate: wide, 250°\r\n  skyline: 90.5 ,12.25\n"
-      + "SITE: Pier #2\ntime zone: Australia/Sydney\nposition: -33.87°, +151.21\n"
+      + "SITE: Pier #2\ntime zone: Australia/Sydney\nposition: -33.87°, +151.21\n",
+    first_date,
   )
   expect sites.map(((line, site)) => "{line} {site.name}") == ["3 Yard", "8 Pier #2"]
   expect sites[0].1.cameras == [Camera { name: "Gate: wide", facing: 250_00 }]
@@ -30,7 +33,7 @@ test "a sweep may end where it began, and may set its own gap" {
 }
 
 fn complaint(text: Str) -> Text {
-  _ = read(text) catch e { return "{e.line}: {e.message}" }
+  _ = read(text, first_date) catch e { return "{e.line}: {e.message}" }
   "accepted"
 }
 
@@ -42,6 +45,7 @@ test "a mistake is reported with its line" {
     ("site: Yard\ntime zone: UTC", "1: Yard has no `position:` line"),
     ("site: Yard\nposition: 0, 0", "1: Yard has no `time zone:` line"),
     ("site: Yard\nposition: 0, 0\ntime zone: London", "3: `London` isn't a time zone"),
+    (yard + "site: Pier\ntime zone: Asia/Tokyo\nposition: 35, -139", "5: Asia/Tokyo is more than"),
     ("site: Yard\nposition: 90.1, 0", "2: the latitude has to be a number of degrees from -90"),
     ("site: Yard\nposition: 0, 12 W", "2: the longitude has to be"),
     (yard + "position: 1, 1", "4: line 2 already gives the position"),
