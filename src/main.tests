@@ -200,6 +200,14 @@ test "a flat roof gives no sun until it's cleared in the middle, and no more sha
   })
 }
 
+test "a site with two cameras that face the same way gets its card" with scenarios {
+  with_tool(() => {
+    lines = depot + "camera: Close, 180\nskyline: 158, 10\nskyline: 200, 30\n"
+    stdout = "Depot (depot.html)\n  1  Wide  behind for 1 h  1 window, up to 1 h 33 min\n"
+    expect run_on(lines, "1,Depot,Wide,behind,60", "2027-03-02") == CommandResult { stdout }
+  })
+}
+
 fn site_at(name: Str, position: Str, zone: Str) -> Text {
   "site: {name}\nposition: {position}\ntime zone: {zone}\ncamera: Wide, 180\n"
 }

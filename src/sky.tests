@@ -1,3 +1,4 @@
+import arrays
 import time
 import zone { LocalTime }
 import ./card
@@ -52,7 +53,7 @@ const svalbard = "position: 78.2, 15.6\ntime zone: Arctic/Longyearbyen\n"
 
 // The panorama starts at north, or at south in the southern hemisphere.
 fn diagrams_of(plan: Plan) -> List<Diagram> {
-  svgs = between(card.page(plan).text(), `role="img"`, "</svg>")
+  svgs = between(card.page(plan).text(), "<svg", "</svg>").filter(svg => svg.contains(`role="img"`))
   left_edge = if plan.site.place.latitude < 0.0 { 180_00 } else { 0 }
   [Diagram { view: :panorama(left_edge), svg: svgs[0] }, Diagram { view: :overhead, svg: svgs[1] }]
 }
@@ -336,5 +337,57 @@ test "each wide gap has a sign in its middle" {
   for diagram in diagrams_of(plan_of(each(london, sydney) + lines)) {
     signs = diagram.labels("#fff").filter(((shown, _)) => shown == "unknown")
     expect signs.size == 2 and signs[0].1.is_at(125_00, 48_00) and signs[1].1.is_at(300_00, 48_00)
+  }
+}
+
+// The room that a shape takes on the page. A circle's has no width or height but its radius.
+data Room { center: Point, half_width: F64 = 0.0, half_height: F64 = 0.0, radius: F64 = 0.0 }
+
+fn Room.overlaps(self, other: Room) -> Bool {
+  across = (@center.x - other.center.x).abs() - @half_width - other.half_width
+  down = (@center.y - other.center.y).abs() - @half_height - other.half_height
+  distance = across.max_ignoring_nan(0.0).hypot(down.max_ignoring_nan(0.0))
+  (across < 0.0 and down < 0.0) or distance < @radius + other.radius
+}
+
+fn number(text: Str) -> F64 { text.to_float() else panic("not a number") }
+
+fn Diagram.circles(self, fill: Str) -> List<Room> {
+  between(@svg, "<circle", "/>").filter(tag => attribute(tag, "fill") == fill).map(tag => Room {
+    center: point_of(attribute(tag, "cx"), attribute(tag, "cy")),
+    radius: number(attribute(tag, "r")),
+  })
+}
+
+fn Diagram.markers(self) -> List<Room> { @circles("#14579c") }
+
+fn Diagram.signs(self) -> List<Room> {
+  between(@svg, "<rect", "/>").map(tag => {
+    [x, y, width, height] =
+      arrays.map(["x", "y", "width", "height"], a => number(attribute(tag, a)))
+    center = Point { x: x + width / 2.0, y: y + height / 2.0 }
+    Room { center, half_width: width / 2.0, half_height: height / 2.0 }
+  })
+}
+
+// Whether all of it is in view.
+fn Diagram.shows(self, room: Room) -> Bool {
+  frame = between(@svg, `viewBox="`, `"`)[0].words().map(word => number(word))
+  (across, down) = (room.half_width + room.radius, room.half_height + room.radius)
+  frame[0] + across <= room.center.x <= frame[0] + frame[2] - across
+    and frame[1] + down <= room.center.y <= frame[1] + frame[3] - down
+}
+
+test "two cameras that face the same way each have a marker that can be seen" {
+  for diagram in diagrams_of(plan_of(london + "camera: Wide, 180\ncamera: Close, 180")) {
+    markers = diagram.markers()
+    expect markers.size == 2 and not markers[0].overlaps(markers[1])
+  }
+}
+
+test "the sign for a gap whose middle is at the panorama's edge is in view" {
+  for diagram in diagrams_of(plan_of(london + "skyline: 158, 10\nskyline: 200, 30")) {
+    signs = diagram.signs()
+    expect signs.size == 1 and diagram.shows(signs[0])
   }
 }
