@@ -243,8 +243,7 @@ test "a filled circle has an hour of the solid path's date, and an open one of t
   first: DayOfYear,
   second: DayOfYear,
 ) {
-  new_year = time.Date.parse("2027-01-01") else panic("that's a date")
-  dates = [first, second].map(n => "{time.Date.from_day_number(new_year.day_number() + n)}")
+  dates = [first, second].map(day => date_in_2027(day))
   plan = plan_of(each(london, sydney), dates.join(","))
   days = outermost_days(plan)
   for diagram in diagrams_of(plan) {
@@ -389,5 +388,120 @@ test "the sign for a gap whose middle is at the panorama's edge is in view" {
   for diagram in diagrams_of(plan_of(london + "skyline: 158, 10\nskyline: 200, 30")) {
     signs = diagram.signs()
     expect signs.size == 1 and diagram.shows(signs[0])
+  }
+}
+
+// Returns every piece of writing, with as much room as a wide font needs for it.
+fn Diagram.writing(self) -> List<(Text, Room)> {
+  between(@svg, "<text", "</text>").map(tag => {
+    shown = Text(tag.cut('>').1 else "")
+    center = Point { x: number(attribute(tag, "x")), y: number(attribute(tag, "y")) - 4.0 }
+    (shown, Room { center, half_width: 2.5 + 4.0 * F64(shown.char_count()), half_height: 4.5 })
+  })
+}
+
+// Returns the cameras' lines of sight, each from its start to its end.
+fn Diagram.sights(self) -> List<List<Point>> {
+  lines = between(@svg, "<polyline", "/>").filter(tag => attribute(tag, "stroke") == "#14579c")
+  lines.map(tag => points_in(attribute(tag, "points")))
+}
+
+// Checks that each camera's number is in view on its own line of sight, and that it neither covers
+// another mark nor is covered.
+fn check_markers(plan: Plan) {
+  for diagram in diagrams_of(plan) {
+    (markers, sights, writing) = (diagram.markers(), diagram.sights(), diagram.writing())
+    others = diagram.circles(sun_color) + diagram.signs()
+    expect markers.size == plan.site.cameras.size
+    for index, camera in plan.site.cameras {
+      marker = markers[index]
+      expect diagram.shows(marker)
+      expect Spot { ..diagram.spot(marker.center), height: 0.0 }.is_at(camera.facing, 0)
+      expect sights[index] == [diagram.view.point(camera.facing, 90_00), marker.center].map(
+        point => points_in(points_text([point]))[0]
+      )
+
+      expect markers.count(other => other.overlaps(marker)) == 1
+      expect not others.any(other => other.overlaps(marker))
+      expect writing.filter(((_, room)) => room.overlaps(marker)).map(((shown, _)) => shown)
+        == ["{index + 1}"]
+    }
+
+    // No line is drawn over a marker, or through the name of a compass point.
+    after_a_marker = diagram.svg.cut_text("fill='#14579c'").1 else ""
+    expect not ["<polyline", "<path", "<polygon"].any(tag => after_a_marker.contains(tag))
+    for (shown, room) in writing {
+      expect diagram.shows(room)
+      if shown[0] is not 'N' | 'E' | 'S' | 'W' { continue }
+      for sight in sights {
+        expect not any percent in 0..=100 { room.overlaps(Room { center: along(sight, percent) }) }
+      }
+    }
+  }
+}
+
+fn along(line: [Point], percent: Int) -> Point {
+  part = F64(percent) / 100.0
+  Point {
+    x: line[0].x + (line[1].x - line[0].x) * part,
+    y: line[0].y + (line[1].y - line[0].y) * part,
+  }
+}
+
+fn cameras_at(bearings: [Int]) -> Text {
+  var lines = ""
+  for index, bearing in bearings {
+    lines.add("camera: C{index}, {angles.to_degrees(angles.bearing_of(bearing))}\n")
+  }
+
+  lines
+}
+
+fn date_in_2027(day: DayOfYear) -> Text {
+  new_year = time.Date.parse("2027-01-01") else panic("that's a date")
+  "{time.Date.from_day_number(new_year.day_number() + day)}"
+}
+
+type Nudge = Int where -6_00 <= it <= 6_00
+type Nudges = List<Nudge> where 1 <= it.size <= 6
+type Groups = List<(angles.Bearing, Nudges)> where 1 <= it.size <= 4
+
+test "however cameras are grouped, each number can be read, and is on its own line of sight" (
+  groups: Groups,
+  days: (DayOfYear, DayOfYear),
+) {
+  bearings = groups.flat_map(((bearing, nudges)) => nudges.map(nudge => bearing + nudge))
+  dates = "{date_in_2027(days.0)},{date_in_2027(days.1)}"
+  check_markers(plan_of(each(london, sydney, svalbard) + cameras_at(bearings), dates))
+}
+
+test "one camera, or six that face the same way, can be read all around the compass" {
+  // At the equinox, Svalbard's hours are marked all along the horizon.
+  (place, count) = (each(london, sydney, svalbard), each(1, 6))
+  for bearing in 0..360_00 by 5_00 {
+    check_markers(plan_of(place + cameras_at(List.filled(count, bearing))))
+  }
+}
+
+type Degrees = Int where 0 <= it < 360
+type GapWidth = Int where 30 <= it < 360
+
+test "a wide gap's sign is in view, over that gap, and clear of the panorama's labels" (
+  middle: Degrees,
+  width: GapWidth,
+) {
+  // The rest of the sky has a reading at each degree.
+  var lines = "max gap: 1\n"
+  start = middle - width / 2
+  for bearing in start + width..=start + 360 { lines.add("skyline: {bearing.floor_mod(360)}, 5\n") }
+
+  gap = Arc { start: angles.bearing_of(start * 100), width: width * 100 }
+  for diagram in diagrams_of(plan_of(each(london, sydney) + lines)) {
+    [sign] = diagram.signs() else panic("one gap has one sign")
+    expect diagram.shows(sign)
+    expect gap.has(angles.bearing_of(angles.from_degrees(diagram.spot(sign.center).bearing)))
+    under =
+      diagram.writing().filter(((shown, room)) => shown.ends_with("°") and room.overlaps(sign))
+    expect diagram.view is :overhead or under.is_empty()
   }
 }
