@@ -64,6 +64,11 @@ If the edge is highest at an end, or either reading is ±90°, the top is just t
 Anything else between two readings, such as a chimney, goes unseen. So take a reading at each peak
 and dip, and on both sides of a wall's edge.
 
+On both diagrams, a camera's number is at the end of its line of sight, just past the horizon. Where
+it would touch another number, it goes farther out along its own line, and the diagram grows to hold
+it. Each number can be read when up to six cameras face the same way or nearly so. More are stacked
+in the same way, but may not suit a printed page.
+
 ## The scene list
 
 It's a CSV file with these columns, in any order. Other columns are ignored. Leave the camera blank
@@ -115,5 +120,5 @@ The rest is only tested:
 | The times that are printed, and clock changes | By reading them back around every change in every zone, which also has to be in whole minutes. |
 | The longest run, and the time that was left out | Against a plain walk through the site's clock, on generated plans. |
 | The words on a card, including its list of unmeasured gaps | By examples that read finished cards. |
-| The bars and diagrams | By reading colors and positions back from the SVG. No test renders a page. |
+| The bars and diagrams | By reading colors and positions back from the SVG, and the room that each marker and sign takes, for generated cameras and gaps. No test renders a page. |
 | Finished cards | test/cross_check.py compares their windows and each day's times with a separate calculation, at eight places around the world. |

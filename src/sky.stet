@@ -2,7 +2,7 @@
 import markup
 import ./angles { Arc, degree, full_turn, half_turn, right_angle }
 import ./plan { Day, Plan }
-import ./site { Site }
+import ./site { Camera, Site }
 import ./skyline { Stretch }
 import ./sun
 import ./timeline { color, ink }
@@ -13,25 +13,30 @@ type View = panorama(left_edge: Int) | overhead
 
 data Point { x: F64, y: F64 }
 
+// A camera's numbered circle, in the margin.
+data Marker { facing: Int, height: Int, at: Point }
+
+data HourMark { at: Point, hour: Text, is_open: Bool }
+
+// The margin past the horizon has rows, for the markers and then the compass points' names.
+const first_row = -4 * degree
+const row_height = 9 * degree
+
+// The pixels from the center of a marker or a name to the diagram's edge.
+const padding = 11
+
 const sky_color = "#fff8e1"
 const sun_color = "#c75b00"
+const camera_color = "#14579c"
 const compass_points: [Str; 8] = ["N", "NE", "E", "SE", "S", "SW", "W", "NW"]
 
 // The noon sun is near the middle, in either hemisphere.
 pub fn panorama(plan: Plan) -> Html {
   view: View = :panorama(if plan.site.place.latitude < 0.0 { half_turn } else { 0 })
-  """
-    <svg viewBox="0 0 950 335" width="950" height="335" font-family="sans-serif" font-size="12"
-      text-anchor="middle" role="img" aria-label="The skyline, unrolled">{view.shapes(plan)}</svg>
-    """
+  view.diagram(plan, 950, 335, "The skyline, unrolled")
 }
 
-pub fn overhead(plan: Plan) -> Html {
-  """
-    <svg viewBox="0 0 480 480" width="480" height="480" font-family="sans-serif" font-size="12"
-      text-anchor="middle" role="img" aria-label="The sky as a map">{View.overhead.shapes(plan)}</svg>
-    """
-}
+pub fn overhead(plan: Plan) -> Html { View.overhead.diagram(plan, 480, 480, "The sky as a map") }
 
 // Returns the days on which the sun is farthest north and south. Every other path is between
 // theirs.
@@ -43,20 +48,45 @@ pub fn outermost_days(plan: Plan) -> List<Day> {
   }
 }
 
-fn View.shapes(self, plan: Plan) -> List<Html> {
+// It's larger than the given size wherever its margin needs more rows.
+fn View.diagram(self, plan: Plan, width: Int, height: Int, description: Str) -> Html {
+  hours = @hours(plan.site, outermost_days(plan))
+  markers = @markers(plan.site.cameras, hours)
+
+  var left = 0, top = 0, right = width, bottom = height
+  for at in markers.map(marker => marker.at) + @compass_places(markers) {
+    (x, y) = (pixel(at.x), pixel(at.y))
+    left = min(left, x - padding)
+    top = min(top, y - padding)
+    right = max(right, x + padding)
+    bottom = max(bottom, y + padding)
+  }
+
+  """
+    <svg viewBox="{left} {top} {right - left} {bottom - top}" width="{right - left}"
+      height="{bottom - top}" font-family="sans-serif" font-size="12" text-anchor="middle"
+      role="img" aria-label="{description}">{@shapes(plan, hours, markers)}</svg>
+    """
+}
+
+fn View.shapes(self, plan: Plan, hours: [HourMark], markers: [Marker]) -> List<Html> {
   site = plan.site
   stretches = site.skyline.stretches()
   var shapes = @band(Arc { start: @seam(), width: full_turn }, 0, right_angle, sky_color)
   for stretch in stretches { shapes.append(@stretch(stretch)) }
-  shapes.append(@grid())
+  shapes.append(@grid(markers))
   for reading in site.skyline.readings {
     shapes.push(dot(@point(reading.bearing, max(reading.height, 0)), 2, ink))
   }
 
-  for index, camera in site.cameras { shapes.append(@camera(index + 1, camera.facing)) }
+  for marker in markers { shapes.push(@line_of_sight(marker)) }
   for stretch in stretches { shapes.append(@unknown_sign(stretch)) }
   for index, day in outermost_days(plan) { shapes.push(@sun_path(site, day, is_dashed: index > 0)) }
-  shapes.append(@hours(site, outermost_days(plan)))
+  for hour in hours { shapes.append(hour.shapes()) }
+  for index, marker in markers {
+    shapes.append([dot(marker.at, 9, camera_color), label(marker.at, "{index + 1}", "#fff")])
+  }
+
   shapes
 }
 
@@ -98,7 +128,13 @@ fn View.stretch(self, stretch: Stretch) -> List<Html> {
 fn View.unknown_sign(self, stretch: Stretch) -> List<Html> {
   if stretch.is_measured or stretch.arc.width < 30 * degree { return [] }
 
-  at = @point(angles.bearing_of(stretch.arc.start + stretch.arc.width / 2), 48 * degree)
+  var at = @point(angles.bearing_of(stretch.arc.start + stretch.arc.width / 2), 48 * degree)
+
+  // Near a panorama's edge, it moves in until all of it is over the sky.
+  if self is :panorama(_) {
+    at.x = at.x.clamp(@point_after_seam(0, 0).x + 33.0, @point_after_seam(full_turn, 0).x - 33.0)
+  }
+
   (left, top) = ((at.x - 33.0).to_fixed(1), (at.y - 9.0).to_fixed(1))
   [
     "<rect x='{left}' y='{top}' width='66' height='18' rx='4' fill='#8a2a6b'/>",
@@ -126,7 +162,7 @@ fn View.contour(self, from: Int, to: Int, height: Int) -> List<Point> {
   List.filled_by(steps + 1, i => @point_after_seam(from + (to - from) * i / steps, height))
 }
 
-fn View.grid(self) -> List<Html> {
+fn View.grid(self, markers: [Marker]) -> List<Html> {
   var shapes = List<Html>()
   for height in 0..right_angle by 15 * degree {
     shapes.push(faint_line(@contour(0, full_turn, height)))
@@ -138,25 +174,48 @@ fn View.grid(self) -> List<Html> {
     }
   }
 
+  places = @compass_places(markers)
   for index, name in compass_points {
     bearing = index * 45 * degree
     shapes.push(faint_line([@point(bearing, 0), @point(bearing, right_angle)]))
     text: Text = if self is :overhead { name } else { "{name} {angles.label(bearing)}" }
-    shapes.push(label(@point(bearing, -13 * degree), text, ink))
+    shapes.push(label(places[index], text, ink))
   }
 
   shapes
 }
 
-// A numbered marker stands in the direction that the camera faces.
-fn View.camera(self, number: Int, facing: Int) -> List<Html> {
-  marker = @point(facing, -4 * degree)
-  sight = points_text([@point(facing, right_angle), marker])
-  [
-    "<polyline points='{sight}' stroke='#14579c' stroke-width='1.5'/>",
-    dot(marker, 9, "#14579c"),
-    label(marker, "{number}", "#fff"),
-  ]
+// Returns where each compass point's name goes, which is in the row past any markers that are near.
+fn View.compass_places(self, markers: [Marker]) -> List<Point> {
+  List.filled_by(compass_points.size, index => {
+    bearing = index * 45 * degree
+
+    // A marker that's farther to the side than this is clear of even the longest name.
+    near = markers.filter(marker => @point(marker.facing, 0).distance(@point(bearing, 0)) < 40.0)
+    @point(bearing, (near.map(marker => marker.height).min() else first_row) - row_height)
+  })
+}
+
+// Each marker stands in the direction that its camera faces, in the first row that has room.
+fn View.markers(self, cameras: [Camera], hours: [HourMark]) -> List<Marker> {
+  var markers = List<Marker>(), taken = hours.map(hour => hour.at)
+  for camera in cameras {
+    var height = first_row, at = @point(camera.facing, height)
+    while taken.any(other => at.distance(other) < 19.5) {
+      height -= row_height
+      at = @point(camera.facing, height)
+    }
+
+    markers.push(Marker { facing: camera.facing, height, at })
+    taken.push(at)
+  }
+
+  markers
+}
+
+fn View.line_of_sight(self, marker: Marker) -> Html {
+  sight = points_text([@point(marker.facing, right_angle), marker.at])
+  "<polyline points='{sight}' stroke='{camera_color}' stroke-width='1.5'/>"
 }
 
 fn View.sun_path(self, site: Site, day: Day, is_dashed: Bool) -> Html {
@@ -181,8 +240,8 @@ fn View.sun_path(self, site: Site, day: Day, is_dashed: Bool) -> Html {
 
 // Marks the sun at each hour, except where that would crowd an earlier mark. Two paths can lie on
 // each other while their clocks differ, so the second day's circles are open.
-fn View.hours(self, site: Site, days: [Day]) -> List<Html> {
-  var shapes = List<Html>(), marked = List<Point>()
+fn View.hours(self, site: Site, days: [Day]) -> List<HourMark> {
+  var marks = List<HourMark>()
   for index, day in days {
     for minute in 0..day.period.minutes() {
       // Clocks can change by half an hour, so hours can't be counted from midnight.
@@ -191,23 +250,28 @@ fn View.hours(self, site: Site, days: [Day]) -> List<Html> {
 
       position = sun.position(site.place, moment)
       point = @point(position.bearing, position.height)
-      is_crowded = marked.any(other => (point.x - other.x).hypot(point.y - other.y) < 19.0)
+      is_crowded = marks.any(other => point.distance(other.at) < 19.0)
       if position.height < 0 or is_crowded { continue }
 
-      marked.push(point)
-      shapes.append(hour_mark(point, site.zone.format("%-H", moment), is_open: index > 0))
+      marks.push(HourMark { at: point, hour: site.zone.format("%-H", moment), is_open: index > 0 })
     }
   }
 
-  shapes
+  marks
 }
 
-fn hour_mark(at: Point, hour: Str, is_open: Bool) -> List<Html> {
-  if is_open {
-    [dot(at, 10, sun_color), dot(at, 9, "#fff"), label(at, hour, sun_color)]
+fn HourMark.shapes(self) -> List<Html> {
+  if @is_open {
+    [dot(@at, 10, sun_color), dot(@at, 9, "#fff"), label(@at, @hour, sun_color)]
   } else {
-    [dot(at, 10, sun_color), label(at, hour, "#fff")]
+    [dot(@at, 10, sun_color), label(@at, @hour, "#fff")]
   }
+}
+
+fn Point.distance(self, other: Point) -> F64 { (@x - other.x).hypot(@y - other.y) }
+
+fn pixel(coordinate: F64) -> Int {
+  coordinate.round().to_int() else panic("a point is on the page")
 }
 
 fn points_text(points: [Point]) -> Text {
