@@ -2,18 +2,7 @@
 
 ## Open questions about the spec
 
-- **Is "light from behind" behind the subject or behind the camera?** It's taken to be behind the
-  subject, as a film crew means by backlight, so the camera looks toward the sun.
-- **How wide are "behind" and "the side"?** Behind is within 45° of where the camera points, and the
-  side is 45° to 135° away on either hand. A sun more than 60° up is top light, and is neither.
-- **What is open shade?** The sun is up, and the skyline hides it. Twilight doesn't count.
-- **Is a compass bearing true or magnetic?** It's true, unless the survey gives a declination.
-- **Does a sun on the horizon count, where the skyline is lower than level?** It doesn't. The sun is
-  down until its center is 0.5° up. That usually costs minutes, but on a hill at Tromsø with a skyline
-  of -1°, 18 January has over two hours of sun, and its card says that the sun doesn't clear the
-  horizon. The alternative is to trust such readings, though the air bends that light unpredictably.
-- **Should every mistake be listed?** Only the first that's found is reported, and in a survey that
-  needn't be the topmost one. So a file with several mistakes takes several runs.
+None.
 
 ## Rules that must always hold
 
@@ -31,6 +20,13 @@
 
 ## Other rules
 
+- "Behind" is behind the subject, so the camera looks toward the sun. README.md's angles of 45°, 135°
+  and 60° are the owner's.
+- Twilight isn't open shade.
+- Bearings are true, unless the survey gives a declination.
+- The sun is down until its center is 0.5° up, even over a lower skyline.
+- One mistake is reported per run. In a survey, it needn't be the topmost one.
+- A site at exactly 60° S, or at the North Pole, has its zone checked like any other.
 - The sun is treated as reaching 0.5° from its center, to cover its disc and a minute's movement. So
   windows start and end a few minutes on the safe side. Nothing more is allowed for a scout's error.
 - A window ends as its last time begins, so 09:00–09:30 is 30 minutes.
@@ -39,6 +35,8 @@
   into the program, so a change in the law needs a new build.
 - Until 2010, a few zones, such as Newfoundland's, turned their clocks back across midnight. The
   repeated time counts as part of the later date, and is printed with the earlier one.
+- A gap under 30° wide has no "unknown" sign, and is shown by its color. A sign is in the middle of
+  its gap, unless it has to move in from the panorama's edge.
 - A date that the site's clocks skipped has no windows, and its row says so.
 - Bearings and heights are rounded to 0.01°. Two different heights at one bearing are a mistake.
 - Names of sites, cameras, fields and columns ignore case. A camera's name can't have a comma.

@@ -83,6 +83,8 @@ to try each one at the site.
 | `side` | Direct sun 45° to 135° from where the camera faces, on either hand, and at most 60° up. |
 | `shade` | The sun is up, and blocked by the skyline. |
 
+The sun is down until its center is 0.5° up, even over a lower skyline. Twilight isn't shade.
+
 ## What's proved, and what's tested
 
 The program makes a plan for each site, and prints the card from it. Each minute is judged by the
