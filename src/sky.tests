@@ -1,4 +1,3 @@
-import arrays
 import time
 import zone { LocalTime }
 import ./card
@@ -80,9 +79,9 @@ fn Spot.is_at(self, bearing: Int, height: Int) -> Bool {
 
 fn attribute(tag: Str, name: Str) -> Text { between(tag, " {name}='", "'")[0] }
 
-fn point_of(x: Str, y: Str) -> Point {
-  Point { x: x.to_float() else panic("not a number"), y: y.to_float() else panic("not a number") }
-}
+fn number(text: Str) -> F64 { text.to_float() else panic("not a number") }
+
+fn point_of(x: Str, y: Str) -> Point { Point { x: number(x), y: number(y) } }
 
 fn points_in(text: Str) -> List<Point> {
   text.replace("M", " ").replace("L", " ").words().map(pair => {
@@ -100,8 +99,7 @@ fn Diagram.labels(self, fill: Str) -> List<(Text, Spot)> {
 }
 
 fn Diagram.dots(self, fill: Str) -> List<Spot> {
-  found = between(@svg, "<circle", "/>").filter(tag => attribute(tag, "fill") == fill)
-  found.map(tag => @spot(point_of(attribute(tag, "cx"), attribute(tag, "cy"))))
+  @circles(fill).map(circle => @spot(circle.center))
 }
 
 // Whether a line has a corner or an end at this place in the sky.
@@ -349,8 +347,6 @@ fn Room.overlaps(self, other: Room) -> Bool {
   (across < 0.0 and down < 0.0) or distance < @radius + other.radius
 }
 
-fn number(text: Str) -> F64 { text.to_float() else panic("not a number") }
-
 fn Diagram.circles(self, fill: Str) -> List<Room> {
   between(@svg, "<circle", "/>").filter(tag => attribute(tag, "fill") == fill).map(tag => Room {
     center: point_of(attribute(tag, "cx"), attribute(tag, "cy")),
@@ -358,14 +354,15 @@ fn Diagram.circles(self, fill: Str) -> List<Room> {
   })
 }
 
-fn Diagram.markers(self) -> List<Room> { @circles("#14579c") }
+fn Diagram.markers(self) -> List<Room> { @circles(camera_color) }
 
 fn Diagram.signs(self) -> List<Room> {
   between(@svg, "<rect", "/>").map(tag => {
-    [x, y, width, height] =
-      arrays.map(["x", "y", "width", "height"], a => number(attribute(tag, a)))
-    center = Point { x: x + width / 2.0, y: y + height / 2.0 }
-    Room { center, half_width: width / 2.0, half_height: height / 2.0 }
+    corner = point_of(attribute(tag, "x"), attribute(tag, "y"))
+    half_width = number(attribute(tag, "width")) / 2.0
+    half_height = number(attribute(tag, "height")) / 2.0
+    center = Point { x: corner.x + half_width, y: corner.y + half_height }
+    Room { center, half_width, half_height }
   })
 }
 
@@ -402,7 +399,7 @@ fn Diagram.writing(self) -> List<(Text, Room)> {
 
 // Returns the cameras' lines of sight, each from its start to its end.
 fn Diagram.sights(self) -> List<List<Point>> {
-  lines = between(@svg, "<polyline", "/>").filter(tag => attribute(tag, "stroke") == "#14579c")
+  lines = between(@svg, "<polyline", "/>").filter(tag => attribute(tag, "stroke") == camera_color)
   lines.map(tag => points_in(attribute(tag, "points")))
 }
 
@@ -428,7 +425,7 @@ fn check_markers(plan: Plan) {
     }
 
     // No line is drawn over a marker, or through the name of a compass point.
-    after_a_marker = diagram.svg.cut_text("fill='#14579c'").1 else ""
+    after_a_marker = diagram.svg.cut_text("fill='{camera_color}'").1 else ""
     expect not ["<polyline", "<path", "<polygon"].any(tag => after_a_marker.contains(tag))
     for (shown, room) in writing {
       expect diagram.shows(room)
