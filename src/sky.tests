@@ -393,7 +393,11 @@ fn Diagram.writing(self) -> List<(Text, Room)> {
   between(@svg, "<text", "</text>").map(tag => {
     shown = Text(tag.cut('>').1 else "")
     center = Point { x: number(attribute(tag, "x")), y: number(attribute(tag, "y")) - 4.0 }
-    (shown, Room { center, half_width: 2.5 + 4.0 * F64(shown.char_count()), half_height: 4.5 })
+
+    // A digit is under 8 pixels wide, and capitals need more.
+    for_capitals = if shown.to_int() is none { 2.5 } else { 0.0 }
+    half_width = 4.0 * F64(shown.char_count()) + for_capitals
+    (shown, Room { center, half_width, half_height: 4.5 })
   })
 }
 
@@ -478,6 +482,10 @@ test "one camera, or six that face the same way, can be read all around the comp
   for bearing in 0..360_00 by 5_00 {
     check_markers(plan_of(place + cameras_at(List.filled(count, bearing))))
   }
+}
+
+test "a marker that's only just clear of an hour's circle can be read" {
+  check_markers(plan_of(sydney + cameras_at([286_83]), "2027-01-01,2027-04-18"))
 }
 
 type Degrees = Int where 0 <= it < 360
