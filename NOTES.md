@@ -2,7 +2,10 @@
 
 ## Open questions about the spec
 
-None.
+1. Does the crew need its move overnight too? The ticket keeps sites the move apart "on one date",
+   and also says that the crew "always has its time to move". I took the first as defining the second.
+   So with `--hours 00:00-24:00`, one site can end at 24:00 and another start at 00:00. It only
+   matters if the move is longer than the night between two dates' hours.
 
 ## Rules that must always hold
 
@@ -17,6 +20,10 @@ None.
 7. A mistake in a survey or the scene list is reported with its line, and no card is written.
 8. A run never changes my surveys or my scene list.
 9. If a site's zone doesn't fit its longitude, no card is written.
+10. Every booked minute has the scene's light, and it and its prep are inside my hours and permits.
+11. The crew is never booked twice at once, and on each date it always has its time to move.
+12. Every scene is booked once, or listed as left out because no date can take it beside its other
+    scenes.
 
 ## Other rules
 
@@ -41,7 +48,8 @@ None.
 - Bearings and heights are rounded to 0.01°. Two different heights at one bearing are a mistake.
 - Names of sites, cameras, fields and columns ignore case. A camera's name can't have a comma.
 - `back`, `backlight`, `sidelight` and `open shade` are accepted as lights too.
-- Each scene is planned alone, so two scenes may be offered the same time.
+- Each scene's windows are found alone, so two scenes may be offered the same time. Only the running
+  order keeps them apart.
 - Every site gets a card, even if it has no scenes or no readings. A scene's site needs a camera.
 - A card is named after its site's letters and digits. Two sites with the same card name are a
   mistake, so a site can't be spread over two surveys.
@@ -49,3 +57,11 @@ None.
   stops at a card that it can't write, such as a link, and the later sites keep their old cards.
 - A scene list's cells may be separated by commas, semicolons, tabs or bars. Empty rows are skipped,
   and any other row needs as many cells as the header. Only ignored columns can share a name.
+- Two rows with the same name are two scenes. With `--hours`, two `prep` columns are a mistake.
+- A bad permit is a mistake even without `--hours`. A permit's dates can be in any year.
+- A permit goes by the date and the time that the site's clocks show. A time that they show twice is
+  inside the hours or a permit both times. Prep, scenes and moves are in minutes that really pass.
+- Sites have the same clocks if they show the same time, whatever their zones are called.
+- A change of site counts as a move in choosing a date's order, even with `--move 0`.
+- running-order.csv is saved after the cards, in one piece, as UTF-8 with LF line ends. A run without
+  `--hours` leaves an old one alone. A name that a spreadsheet would run as a formula gets a ' first.
