@@ -58,14 +58,18 @@ pub fn day_after(date: Date) -> Date {
   date.plus_days(1) else panic("shooting dates end long before the year 9999")
 }
 
-fn read_run(text: Str) -> Run? {
+// Returns the first and last of one date, or of a range such as 2027-06-14..2027-06-18.
+pub fn read_range(text: Str) -> (Date, Date)? {
   (before, after) = text.cut_text("..")
-  first = try read_date(before)
-  last = try read_date(after else before)
-  if first <= last { Run { first, last } } else { none }
+  first = try Date.parse(before.trim())
+  last = try Date.parse((after else before).trim())
+  if first <= last { (first, last) } else { none }
 }
 
-fn read_date(text: Str) -> ShootingDate? { ShootingDate.of(try Date.parse(text.trim())) }
+fn read_run(text: Str) -> Run? {
+  (first, last) = try read_range(text)
+  Run { first: try ShootingDate.of(first), last: try ShootingDate.of(last) }
+}
 
 fn merged(runs: [Run]) -> List<Run> {
   claim are_apart(result)

@@ -3,6 +3,7 @@ import time { Date }
 import unicode
 import zone { Zone }
 import ./angles { Bearing }
+import ./hours { Permit }
 import ./skyline { Skyline }
 import ./sun { Place }
 
@@ -16,6 +17,7 @@ pub data Site {
   declination: Int,  // What was added to the scout's compass bearings to make them true.
   cameras: List<Camera>,
   skyline: Skyline,
+  permits: List<Permit> = [],  // A site with none is always open.
 }
 
 // How far a site's clocks may be from the sun's time.

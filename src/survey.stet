@@ -4,6 +4,8 @@ import tzdata
 import unicode
 import zone { Zone }
 import ./angles { Bearing, degree }
+import ./dates { read_range }
+import ./hours { Hours, Permit }
 import ./mistake { Mistake }
 import ./site { Camera, Site, is_same_name, max_hours_from_sun }
 import ./skyline { Reading, Skyline }
@@ -20,6 +22,7 @@ table Field   | label: Str {
   max_gap     | "max gap"
   camera      | "camera"
   skyline     | "skyline"
+  permit      | "permit"
 }
 
 data Entry { line: Int, field: Field, value: Text }
@@ -82,6 +85,7 @@ fn Section.site(self, first_date: Date) -> Site {
     declination,
     cameras: @cameras(declination),
     skyline: @skyline(declination),
+    permits: @all(:permit).map(entry => entry.permit()),
   }
 
   if not site.has_fitting_zone(first_date) {
@@ -166,6 +170,17 @@ fn Entry.place(self) -> Place {
 
 fn Entry.time_zone(self) -> Zone {
   tzdata.load(@value) else fail @mistake("`{@value}` isn't a time zone, such as Europe/London")
+}
+
+fn Entry.permit(self) -> Permit {
+  (dates, times) = @pair("permit: DATES, HH:MM-HH:MM")
+  (first, last) = read_range(dates) else fail @mistake(
+    "a permit has to have one date or range, such as 2027-06-14..2027-06-18, not `{dates}`"
+  )
+  hours = Hours.read(times) else fail @mistake(
+    "a permit has to have two times in order, up to 24:00, such as 09:00-17:00, not `{times}`"
+  )
+  Permit { first, last, hours }
 }
 
 fn Entry.bearing(self, text: Str, declination: Int) -> Bearing {

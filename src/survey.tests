@@ -32,6 +32,13 @@ test "a sweep may end where it began, and may set its own gap" {
   expect skyline.max_gap == 10_00
 }
 
+test "a site has each of its permits, for a date or a range in any year" {
+  site = yard_with("permit: 2027-06-14, 09:00-17:00\nPermit: 1999-01-01..2100-01-01 ,00:00-24:00")
+  expect site.permits.map(permit => "{permit.first} {permit.last} {permit.hours}")
+    == ["2027-06-14 2027-06-14 09:00-17:00", "1999-01-01 2100-01-01 00:00-24:00"]
+  expect yard_with("").permits.is_empty()
+}
+
 fn complaint(text: Str) -> Text {
   _ = read(text, first_date) catch e { return "{e.line}: {e.message}" }
   "accepted"
@@ -67,6 +74,12 @@ test "a mistake is reported with its line" {
     ("site: Yard\nposition: 0, -181", "2: the longitude has to be"),
     (yard + "camera: , 5", "4: expected `camera: NAME, BEARING`"),
     (yard + "camera: A, 5\ncamera: a, 6", "5: this site already has a camera called a"),
+    (yard + "permit: 2027-06-14", "4: expected `permit: DATES, HH:MM-HH:MM`"),
+    (yard + "permit: 2027-06-14, 2027-06-16, 09:00-17:00", "4: expected `permit: DATES, "),
+    (yard + "permit: 2027-02-29, 09:00-17:00", "4: a permit has to have one date or range"),
+    (yard + "permit: 2027-06-15..2027-06-14, 09:00-17:00", "4: a permit has to have one date"),
+    (yard + "permit: 2027-06-14, 17:00-09:00", "4: a permit has to have two times in order"),
+    (yard + "permit: 2027-06-14,", "4: a permit has to have two times in order"),
     (yard + "max gap: 180", "4: the max gap has to be"),
     (yard + "declination: 1e999", "4: the declination has to be"),
   )
@@ -74,7 +87,9 @@ test "a mistake is reported with its line" {
 }
 
 test "a damaged survey is read or refused, and never crashes" (position: u8, damage: Text) {
-  whole = yard + "declination: 2\nmax gap: 30\ncamera: A, 5\nskyline: 90, 12\nskyline: 100, 8\n"
+  whole = yard
+    + "declination: 2\nmax gap: 30\ncamera: A, 5\nskyline: 90, 12\nskyline: 100, 8\n"
+    + "permit: 2027-06-14..2027-06-18, 09:00-17:00\n"
   at = Int(position) % whole.size
   _ = complaint("{whole[..at]}{damage}{whole[at + 1..]}")
 }
