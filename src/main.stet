@@ -8,7 +8,7 @@ import ./card
 import ./dates { Dates }
 import ./mistake { Mistake }
 import ./plan
-import ./scenes { Shot }
+import ./scenes { Scene, Shot }
 import ./site { Site }
 import ./summary
 import ./survey
@@ -33,7 +33,7 @@ type Failure = bad_input(Text) | bad_option(Text) | read_failed(Text) | write_fa
 // No card is written unless the surveys and the scene list were accepted and are out of its way,
 // and nothing is ever removed, renamed or written in any other way.
 claim before io.save(_, _, _) {
-  read_sites returned _ and read_shots returned _ and check_inputs_are_spared returned _
+  read_sites returned _ and read_scenes returned _ and check_inputs_are_spared returned _
 }
 
 claim never uses files except [io.read_text, io.is_same_file, io.make_folders, io.save]
@@ -70,7 +70,7 @@ fn read_sites(surveys: [cli.File], first_date: Date) -> List<Site> {
   sites
 }
 
-fn read_shots(file: cli.File, sites: [Site]) -> List<Shot> {
+fn read_scenes(file: cli.File, sites: [Site]) -> List<Scene> {
   claim if succeeds { io.read_text never failed and scenes.read returned _ }
 
   text = read_text(file)
@@ -113,7 +113,7 @@ fn write_cards(folder: Path, sites: [Site], shots: [Shot], dates: Dates) -> List
 
 fn run(options: Options) {
   sites = read_sites(options.surveys, options.dates.earliest())
-  shots = read_shots(options.scenes, sites)
+  shots = scenes.shots_of(read_scenes(options.scenes, sites))
   check_inputs_are_spared(options, sites)
   summaries = write_cards(options.out.path(), sites, shots, options.dates) catch e {
     fail Failure.write_failed("{e}")

@@ -17,8 +17,8 @@ pub const first_date = time.Date { year: 2027, month: 3, day: 20 }
 pub fn plan_of(lines: Str, dates: Str = equinox, rows: Str = "") -> Plan {
   shooting = Dates.read(dates) else panic("those are dates")
   site = survey.read("site: S\n{lines}", shooting.earliest())[0].1
-  shots = scenes.read("scene,site,camera,light,minutes\n{rows}", [site])
-  plan.for_site(site, shots, shooting)
+  list = scenes.read("scene,site,camera,light,minutes\n{rows}", [site])
+  plan.for_site(site, scenes.shots_of(list), shooting)
 }
 
 // Takes hours from the start of the equinox, in UTC.

@@ -5,25 +5,47 @@ import ./mistake { Mistake }
 import ./site { Camera, Site, is_same_name }
 import ./windows { Length, Light, Request }
 
+pub type Minutes = Int where it >= 0
+
+// A row of the list. If it names no camera, it has each one at its site, in the survey's order.
+pub data Scene {
+  name: Text,
+  site: Text,
+  cameras: List<Camera>,
+  light: Light,
+  minutes: Length,
+  prep: Minutes = 0,  // The setting up just before it, which needs no light.
+}
+
 // A scene, as seen from one camera.
 pub data Shot { scene: Text, site: Text, camera: Text, request: Request }
+
+pub fn Scene.shot(self, camera: Camera) -> Shot {
+  request = Request { light: @light, facing: camera.facing, minutes: @minutes }
+  Shot { scene: @name, site: @site, camera: camera.name, request }
+}
+
+pub fn shots_of(scenes: [Scene]) -> List<Shot> {
+  scenes.flat_map(scene => scene.cameras.map(camera => scene.shot(camera)))
+}
 
 const columns: [Str; 5] = ["scene", "site", "camera", "light", "minutes"]
 const separators: [csv.Separator; 4] = [',', ';', '\t', '|']
 
 data Row { line: Int, header: [Text], cells: [Text] }
 
-// Returns the shots in the list's order. A scene that names no camera has one for each at its site.
-pub fn read(text: Str, sites: [Site]) -> List<Shot> {
-  read_rows(text, sites) catch csv.ParseError(e) {
+// Returns the scenes in the list's order. Unless it's wanted, `prep` is like any other column.
+pub fn read(text: Str, sites: [Site], wants_prep: Bool = false) -> List<Scene> {
+  read_rows(text, sites, wants_prep) catch csv.ParseError(e) {
     fail Mistake { line: e.line, message: "{e.kind.message()}" }
   }
 }
 
-fn read_rows(text: Str, sites: [Site]) -> List<Shot> {
+fn read_rows(text: Str, sites: [Site], wants_prep: Bool) -> List<Scene> {
   var reader = csv.reader(text, separator_of(text))
   header = read_header(edit reader)
-  var shots = List<Shot>()
+  has_prep = wants_prep and has_column(header, "prep", reader.line)
+  var scenes = List<Scene>()
   while next_row(edit reader) {
     row = Row { line: reader.line, header, cells: reader.row }
 
@@ -32,10 +54,10 @@ fn read_rows(text: Str, sites: [Site]) -> List<Shot> {
       fail mistake_in(row, "a row has a different number of cells than the header")
     }
 
-    shots.append(read_scene(row, sites))
+    scenes.push(read_scene(row, sites, has_prep))
   }
 
-  shots
+  scenes
 }
 
 // It's the one that gives a header. If none does, a guess decides which mistake is reported.
@@ -58,16 +80,21 @@ fn read_header(edit reader: csv.Reader) -> List<Text> {
   }
 
   for column in columns {
-    message: Text = match names.count(name => name == column) {
-      0 => "no `{column}` column (expected {columns.join(", ")})"
-      1 => continue
-      else => "two columns have the same name, `{column}`"
+    if not has_column(names, column, reader.line) {
+      message = "no `{column}` column (expected {columns.join(", ")})"
+      fail Mistake { line: reader.line, message }
     }
-
-    fail Mistake { line: reader.line, message }
   }
 
   names
+}
+
+fn has_column(header: [Text], column: Str, line: Int) -> Bool {
+  match header.count(name => name == column) {
+    0 => false
+    1 => true
+    else => fail Mistake { line, message: "two columns have the same name, `{column}`" }
+  }
 }
 
 // Skips empty rows, which a spreadsheet saves as lines of commas. Returns false at the end.
@@ -79,7 +106,7 @@ fn next_row(edit reader: csv.Reader) -> Bool {
   false
 }
 
-fn read_scene(row: Row, sites: [Site]) -> List<Shot> {
+fn read_scene(row: Row, sites: [Site], has_prep: Bool) -> Scene {
   scene = cell(row, "scene")
   if scene.is_empty() { fail mistake_in(row, "the scene needs a name or a number") }
 
@@ -94,12 +121,15 @@ fn read_scene(row: Row, sites: [Site]) -> List<Shot> {
     "minutes has to be a whole number above 0, not `{cell(row, "minutes")}`",
   )
 
-  cameras_for(row, site).map(camera => Shot {
-    scene,
-    site: site.name,
-    camera: camera.name,
-    request: Request { light, facing: camera.facing, minutes },
-  })
+  prep = if has_prep { read_prep(row) } else { 0 }
+  Scene { name: scene, site: site.name, cameras: cameras_for(row, site), light, minutes, prep }
+}
+
+fn read_prep(row: Row) -> Minutes {
+  text = cell(row, "prep")
+  if text.is_empty() { return 0 }
+  if text.to_int() is some(minutes) and minutes >= 0 { return minutes }
+  fail mistake_in(row, "prep has to be a whole number of minutes, 0 or more, not `{text}`")
 }
 
 fn cameras_for(row: Row, site: Site) -> List<Camera> {

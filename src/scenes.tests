@@ -21,13 +21,15 @@ fn shot(scene: Str, camera: Str, light: Light, facing: Int, minutes: Int) -> Sho
   Shot { scene, site: "Mill Yard", camera, request: Request { light, facing, minutes } }
 }
 
+fn read_shots(text: Str) -> List<Shot> { shots_of(read(text, sites())) }
+
 test "a scene uses the camera that it names, or else each one" {
-  expect read(header + "1,Mill Yard,Door,behind,45\n2,Mill Yard,,side,5\n", sites()) == [
+  expect read_shots(header + "1,Mill Yard,Door,behind,45\n2,Mill Yard,,side,5\n") == [
     shot("1", "Door", :behind, 10_00, 45),
     shot("2", "Gate", :side, 250_00, 5),
     shot("2", "Door", :side, 10_00, 5),
   ]
-  expect read(header, sites()).is_empty()
+  expect read_shots(header).is_empty()
 }
 
 test "each name for a light means that light" {
@@ -40,13 +42,13 @@ test "each name for a light means that light" {
     ("SHADE", :shade),
     ("open shade", :shade),
   )
-  expect read("{header}1,Mill Yard,Door,{word},5", sites()) == [shot("1", "Door", light, 10_00, 5)]
+  expect read_shots("{header}1,Mill Yard,Door,{word},5") == [shot("1", "Door", light, 10_00, 5)]
 }
 
 test "a spreadsheet's export is read as it is" {
   text = "\u{feff}Minutes;Scene;Cast;Light; Site ;Camera\r\n;;;;;\r\n"
     + "30;\"4; the row\";Ann;Open Shade; mill yard ;GATE\r\n"
-  expect read(text, sites()) == [shot("4; the row", "Gate", :shade, 250_00, 30)]
+  expect read_shots(text) == [shot("4; the row", "Gate", :shade, 250_00, 30)]
 }
 
 test "other columns are ignored, whatever they're called, and so is an empty first row" {
@@ -56,7 +58,7 @@ test "other columns are ignored, whatever they're called, and so is an empty fir
     "scene;site;camera;light;minutes;a, b, c, d, e, f, g\n1;Mill Yard;Door;side;5;a, b",
     ",,,,\nscene,site,camera,light,minutes\n1,Mill Yard,Door,side,5",
   )
-  expect read(text, sites()) == [shot("1", "Door", :side, 10_00, 5)]
+  expect read_shots(text) == [shot("1", "Door", :side, 10_00, 5)]
 }
 
 // Few values, so that headings are often the same.
@@ -92,12 +94,12 @@ test "no other column or empty row changes what's read" (remarks: Remarks, empty
 
   var writer = csv.Writer.for_programs(each<csv.Separator>(',', ';', '\t', '|'))
   for row in rows { writer.write_row(row) }
-  expect read(writer.take_text(), sites())
+  expect read_shots(writer.take_text())
     == [shot("1", "Door", :side, 10_00, 5), shot("2", "Gate", :shade, 250_00, 10)]
 }
 
-fn complaint(text: Str) -> Text {
-  _ = read(text, sites()) catch e { return "{e.line}: {e.message}" }
+fn complaint(text: Str, wants_prep: Bool = false) -> Text {
+  _ = read(text, sites(), wants_prep) catch e { return "{e.line}: {e.message}" }
   "accepted"
 }
 
@@ -127,4 +129,24 @@ test "a damaged list is read or refused, and never crashes" (position: u8, damag
   whole = header + "1,Mill Yard,Door,behind,45\n\"2\",Mill Yard,,side,5\n"
   at = Int(position) % whole.size
   _ = complaint("{whole[..at]}{damage}{whole[at + 1..]}")
+}
+
+const prep_header = "scene,site,camera,light,minutes,Prep\n"
+
+test "each row has its own prep, which is 0 if it's blank, missing or not wanted" {
+  text = prep_header + "1,Mill Yard,,side,5, 30\n1,Mill Yard,,side,5,\n2,Mill Yard,,side,5,0"
+  expect read(text, sites(), wants_prep: true).map(scene => scene.prep) == [30, 0, 0]
+  expect read(text, sites()).map(scene => scene.prep) == [0, 0, 0]
+  expect read(header + "1,Mill Yard,,side,5", sites(), wants_prep: true)[0].prep == 0
+}
+
+test "bad prep is a mistake only when prep is wanted" {
+  (text, expected) = each<(Text, Str)>(
+    (prep_header + "1,Mill Yard,,side,5,-1", "2: prep has to be a whole number of minutes, 0 or"),
+    (prep_header + "\n1,Mill Yard,,side,5,1.5", "3: prep has to be"),
+    (prep_header + "1,Mill Yard,,side,5,dolly", "2: prep has to be"),
+    ("\nprep;scene;site;camera;light;minutes;PREP", "2: two columns have the same name, `prep`"),
+  )
+  expect complaint(text, wants_prep: true).first_bytes(expected.size) == expected
+  expect complaint(text) == "accepted"
 }
