@@ -70,6 +70,15 @@ pub fn for_site(site: Site, shots: [Shot], dates: Dates) -> Plan {
   Plan { site, days, offers }
 }
 
+// Returns the position of a site's plan.
+pub fn find(plans: [Plan], site_name: Str) -> Size {
+  plans.find_where(plan => plan.site.name == site_name) else panic("every site has a plan")
+}
+
+pub fn Plan.offer_for(self, shot: Shot) -> read Offer {
+  @offers.first_where(offer => offer.shot == shot) else panic("a plan has all of its site's shots")
+}
+
 fn days_of(site: Site, run: Run, track: Track) -> List<Day> {
   proved require identical(track.place, site.place) and identical(track.skyline, site.skyline)
 

@@ -3,7 +3,7 @@ import time
 import ./angles { to_radians }
 import ./dates { Dates }
 import ./plan { Plan }
-import ./scenes
+import ./scenes { Scene }
 import ./survey
 import ./track { Period }
 
@@ -19,6 +19,25 @@ pub fn plan_of(lines: Str, dates: Str = equinox, rows: Str = "") -> Plan {
   site = survey.read("site: S\n{lines}", shooting.earliest())[0].1
   list = scenes.read("scene,site,camera,light,minutes\n{rows}", [site])
   plan.for_site(site, scenes.shots_of(list), shooting)
+}
+
+// Returns the survey of a site whose skyline is level all around, with cameras called East and
+// West.
+pub fn ringed_site(name: Str, position: Str, zone: Str, height: Int) -> Text {
+  var lines = "site: {name}\nposition: {position}\ntime zone: {zone}\n"
+  for bearing in 0..360 by 45 { lines.add("skyline: {bearing}, {height}\n") }
+  lines + "camera: East, 90\ncamera: West, 270\n"
+}
+
+pub data Shoot { plans: List<Plan>, scenes: List<Scene> }
+
+// Takes a whole survey, and the rows of a scene list whose last column is prep.
+pub fn shoot_of(survey_text: Str, dates: Str, rows: Str) -> Shoot {
+  shooting = Dates.read(dates) else panic("those are dates")
+  sites = survey.read(survey_text, shooting.earliest()).map(((_, site)) => site)
+  list = scenes.read("scene,site,camera,light,minutes,prep\n{rows}", sites, wants_prep: true)
+  plans = sites.map(site => plan.for_site(site, scenes.shots_of(list), shooting))
+  Shoot { plans, scenes: list }
 }
 
 // Takes hours from the start of the equinox, in UTC.

@@ -1,0 +1,70 @@
+import ./samples { Shoot, ringed_site, shoot_of }
+import ./wording
+
+// Lists the first scene's slots on each date.
+fn listed(shoot: Shoot, hours_text: Str) -> List<Text> {
+  hours = Hours.read(hours_text) else panic("those are hours")
+  zone = shoot.plans[0].site.zone
+  shoot.plans[0].days.map(day => {
+    found = on_day(shoot.plans, shoot.scenes, hours, day)[0].slots
+    times = found.map(slot => "{slot.camera.name} {wording.times(zone, day.period, slot.period)}")
+    times.join(", ")
+  })
+}
+
+fn yard(permits: Str = "") -> Text {
+  ringed_site("Yard", "51.5, -0.1", "Europe/London", 20) + permits
+}
+
+// It's in shade at every minute of the southern summer.
+fn pole(zone: Str, permits: Str = "") -> Text { ringed_site("Pole", "-89, 0", zone, 60) + permits }
+
+test "a slot is the part of a window that leaves the scene and its prep inside the hours" {
+  (prep, hours, expected) = each(
+    (0, "00:00-24:00", "East 07:27–11:15, West 14:47–18:35"),
+    (30, "06:00-16:00", "East 07:27–11:15, West 14:47–16:00"),
+    (30, "07:00-15:47", "East 07:30–11:15, West 14:47–15:47"),
+    (30, "09:45-15:46", "East 10:15–11:15"),
+    (31, "09:45-15:46", ""),
+    (Int.max_value(), "00:00-24:00", ""),
+  )
+  shoot = shoot_of(yard(), "2027-06-14", "1,Yard,,behind,60,{prep}")
+  expect listed(shoot, hours) == [expected]
+}
+
+test "permits add together, and a site that has any is closed at other times" {
+  permits = "permit: 2027-06-14, 09:00-09:30\npermit: 2027-06-10..2027-06-15, 08:00-09:00\n"
+    + "permit: 2027-06-14, 09:31-10:15\npermit: 2027-06-14, 10:00-10:45\n"
+  shoot = shoot_of(yard(permits), "2027-06-14..2027-06-16", "1,Yard,East,behind,30,10")
+  expect listed(shoot, "07:00-10:30")
+    == ["East 08:10–09:30, East 09:41–10:30", "East 08:10–09:00", ""]
+  expect shoot.plans[0].offers
+    == shoot_of(yard(), "2027-06-14..2027-06-16", "1,Yard,East,behind,30,").plans[0].offers
+}
+
+test "neither a scene nor its prep crosses midnight" {
+  shoot = shoot_of(pole("UTC"), "2027-12-20..2027-12-21", "1,Pole,East,shade,60,20")
+  expect listed(shoot, "00:00-24:00") == ["East 00:20–24:00", "East 00:20–24:00"]
+}
+
+test "hours go by the clocks, which may show a time twice or skip it" {
+  (zone, date, hours, expected) = each(
+    ("Europe/London", "2027-10-31", "01:00-02:00", "East 01:00 BST–02:00 GMT"),
+    (
+      "Europe/London",
+      "2027-10-31",
+      "01:30-03:00",
+      "East 01:30 BST–01:00 GMT, East 01:30 GMT–03:00 GMT",
+    ),
+    ("Australia/Sydney", "2027-10-03", "02:00-03:00", ""),
+    ("Australia/Sydney", "2027-10-03", "02:30-04:00", "East 03:00 AEDT–04:00 AEDT"),
+    ("Pacific/Apia", "2011-12-30", "00:00-24:00", ""),
+  )
+  expect listed(shoot_of(pole(zone), date, "1,Pole,East,shade,5,"), hours) == [expected]
+}
+
+test "a permit goes by the date that the clocks show, even once they've gone back to it" {
+  survey = pole("America/St_Johns", "permit: 2006-10-28, 23:15-23:45")
+  expect listed(shoot_of(survey, "2006-10-29", "1,Pole,East,shade,5,"), "00:00-24:00")
+    == ["East 28 Oct 23:15 NST–28 Oct 23:45 NST"]
+}
