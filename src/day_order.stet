@@ -1,0 +1,123 @@
+// Puts one date's scenes in order, and gives each its time.
+import time { Date }
+import ./plan { Day }
+import ./scenes { Minutes, Scene }
+import ./site { Camera }
+import ./slots { Candidate, Slot }
+import ./track { Period }
+
+// The search's time doubles with each scene, so raising this would soon make it slow.
+pub const max_scenes = 10
+
+pub data Booking {
+  row: Size,
+  scene: Scene,
+  camera: Camera,
+  date: Date,
+  day: Period,     // All of that date.
+  call: Moment,    // When the prep begins.
+  period: Period,  // The scene itself.
+}
+
+// Where the crew is after some of the day's scenes, and when it's free. It begins at no site.
+data Progress { site: Str? = none, free: Moment, moves: Int = 0 }
+
+// Whether these scenes can all be booked on the day, in some order.
+pub fn can_book(candidates: [Candidate], day: Day, move: Minutes) -> Bool {
+  candidates.size <= max_scenes
+    and Progress { free: day.period.start }.best_ending(candidates, move) is not none
+}
+
+// Takes scenes that `can_book` accepts, in the list's order. Returns their bookings in time order.
+pub fn book(candidates: [Candidate], day: Day, move: Minutes) -> List<Booking> {
+  var left = copy candidates, bookings = List<Booking>()
+  var progress = Progress { free: day.period.start }
+  while not left.is_empty() {
+    next = left.remove(progress.best_next(left, move))
+    found = progress.earliest(next, move) else panic("it was chosen because it fits")
+    bookings.push(Booking {
+      row: next.row,
+      scene: next.scene,
+      camera: found.camera,
+      date: day.date,
+      day: day.period,
+      call: found.period.start - 1m * next.scene.prep,
+      period: found.period,
+    })
+
+    progress = progress.after(next.scene, found.period)
+  }
+
+  bookings
+}
+
+fn Progress.has_to_move(self, scene: Scene) -> Bool { @site is some(site) and site != scene.site }
+
+// Returns the earliest time for a scene to come next, from the first camera that serves then.
+fn Progress.earliest(self, next: Candidate, move: Minutes) -> Slot? {
+  call = if @has_to_move(next.scene) { @free + 1m * move } else { @free }
+  var best: Slot? = none
+  for slot in next.slots {
+    start = max(slot.period.start, call + 1m * next.scene.prep)
+    if start >= slot.period.end
+        or Period { start, end: slot.period.end }.minutes() < next.scene.minutes {
+      continue
+    }
+
+    if best is some(other) and other.period.start <= start { continue }
+    best = Slot {
+      camera: slot.camera,
+      period: Period { start, end: start + 1m * next.scene.minutes },
+    }
+  }
+
+  best
+}
+
+fn Progress.after(self, scene: read Scene, period: Period) -> Progress {
+  Progress {
+    site: scene.site,
+    free: period.end,
+    moves: if @has_to_move(scene) { @moves + 1 } else { @moves },
+  }
+}
+
+// Returns the position of the first scene that can come next in one of the best orders.
+fn Progress.best_next(self, left: [Candidate], move: Minutes) -> Size {
+  var choices = List<((Int, Moment), Size)>()
+  for at, next in left {
+    found = @earliest(next, move) else continue
+    others = left.filter(other => other.row != next.row)
+    if @after(next.scene, found.period).best_ending(others, move) is some(ending) {
+      choices.push((ending, at))
+    }
+  }
+
+  (choices.min() else panic("these scenes can all be booked")).1
+}
+
+// Returns the fewest moves with which these scenes can all follow, and then the earliest finish.
+fn Progress.best_ending(self, left: [Candidate], move: Minutes) -> (Int, Moment)? {
+  require left.size <= max_scenes
+
+  // The crew can always wait. So of the orders that have done the same scenes, with the same last
+  // one and as many moves, only the one that's free first is kept. The scenes that are done are
+  // bits.
+  var orders = Map.of_pairs([((0, 0, @moves), self)])
+  for _ in left {
+    var longer = Map<(Int, Int, Int), Progress>()
+    for (done, _, _), before in orders {
+      for at, next in left {
+        if done & (1 << at) != 0 { continue }
+        found = before.earliest(next, move) else continue
+        progress = before.after(next.scene, found.period)
+        edit kept = longer.get_or_insert((done | (1 << at), at, progress.moves), progress)
+        kept.free = min(kept.free, progress.free)
+      }
+    }
+
+    orders = longer
+  }
+
+  orders.map((_, progress) => (progress.moves, progress.free)).min()
+}
