@@ -1,0 +1,91 @@
+// Gives each scene a date, and makes the crew's running order.
+import ./day_order { Booking }
+import ./hours { Hours }
+import ./plan { Day, Plan }
+import ./scenes { Minutes, Scene }
+import ./slots { Candidate }
+
+// When the crew works, and how long it needs between two sites.
+pub data Crew { hours: Hours, move: Minutes }
+
+pub table Reason | label: Str {
+  no_window      | "no window"
+  closed         | "outside the hours or permits"
+  no_room        | "no room"
+}
+
+pub data LeftOut { row: Size, scene: Scene, reason: Reason }
+
+// Only `make` makes one. The bookings are in time order, and the rest are in the list's order.
+pub type RunningOrder { pub readonly bookings: List<Booking>, pub readonly left_out: List<LeftOut> }
+
+// Takes a plan for each scene's site. Those sites have to have the same clocks, since the first
+// scene's days are used for all.
+pub fn make(plans: [Plan], scenes: [Scene], crew: Crew) -> RunningOrder {
+  if scenes.is_empty() { return RunningOrder { bookings: [], left_out: [] } }
+
+  days = plans[plan.find(plans, scenes[0].site)].days
+  candidates = days.map(day => slots.on_day(plans, scenes, crew.hours, day))
+  date_counts: List<Size> = List.filled_by(scenes.size, row => {
+    candidates.count(on_day => not on_day[row].slots.is_empty())
+  })
+
+  chosen = choose_days(days, candidates, date_counts, crew.move)
+
+  var bookings = List<Booking>()
+  for at, day in days {
+    there = candidates[at].filter(candidate => chosen[candidate.row] == at)
+    bookings.append(day_order.book(there, day, crew.move))
+  }
+
+  var left_out = List<LeftOut>()
+  for row, scene in scenes {
+    if chosen[row] is none {
+      left_out.push(LeftOut { row, scene, reason: reason_for(plans, scene, date_counts[row]) })
+    }
+  }
+
+  RunningOrder { bookings, left_out }
+}
+
+// Takes each day's candidates, and the number of dates on which each scene fits alone. Returns the
+// position of each scene's day, or none if it's left out.
+fn choose_days(
+  days: [Day],
+  candidates: [List<Candidate>],
+  date_counts: [Size],
+  move: Minutes,
+) -> List<Size?> {
+  var chosen = List<Size?>.filled(date_counts.size, none)
+  var taken = days.map(_ => List<Candidate>())
+  for row in positions(date_counts.size).sorted_by(row => date_counts[row]) {
+    open = positions(days.size).filter(at => not candidates[at][row].slots.is_empty())
+    for at in open.sorted_by(at => preference(taken[at], candidates[at][row].scene)) {
+      together = taken[at] + [candidates[at][row]]
+      if day_order.can_book(together, days[at], move) {
+        taken[at] = together
+        chosen[row] = at
+        break
+      }
+    }
+  }
+
+  chosen
+}
+
+fn positions(count: Size) -> List<Size> { List.filled_by(count, at => at) }
+
+// A date with a lower number is tried first.
+fn preference(there: [Candidate], scene: Scene) -> Int {
+  if there.any(other => other.scene.site == scene.site) { return 0 }
+  if there.is_empty() { 1 } else { 2 }
+}
+
+fn reason_for(plans: [Plan], scene: Scene, date_count: Size) -> Reason {
+  site_plan = plans[plan.find(plans, scene.site)]
+  if scene.cameras.all(camera => site_plan.offer_for(scene.shot(camera)).windows.is_empty()) {
+    return :no_window
+  }
+
+  if date_count == 0 { :closed } else { :no_room }
+}
