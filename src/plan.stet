@@ -111,6 +111,23 @@ fn period_of(site: Site, first: Date, last: Date) -> Period {
   }
 }
 
+// Whether the two sites' clocks show the same time, whenever it's a shooting date at either.
+pub fn have_same_clocks(a: Site, b: Site, dates: Dates) -> Bool {
+  periods = dates.runs.flat_map(run => {
+    [period_of(a, run.first, run.last), period_of(b, run.first, run.last)]
+  })
+
+  for period in periods {
+    var at = period.start
+    while at < period.end {
+      if a.zone.offset_at(at).seconds != b.zone.offset_at(at).seconds { return false }
+      at = min(a.zone.next_change(at) else period.end, b.zone.next_change(at) else period.end)
+    }
+  }
+
+  true
+}
+
 fn Offer.search(edit self, track: Track) {
   proved require every window in @windows { window.end <= track.period.start }
 

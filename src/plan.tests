@@ -200,3 +200,23 @@ test "even one minute of the right light is mentioned" {
   plan = samples.plan_of(lines, rows: "1,S,C,shade,5")
   expect wording.verdict(plan.offers[0]) == "no window: the light is certain for only 1 min"
 }
+
+test "two sites have the same clocks unless they differ at some time in the shooting dates" {
+  (first, second, text, expected) = each(
+    ("Europe/London", "Europe/Lisbon", "2027-01-01..2027-12-31", true),
+    ("Europe/London", "Europe/Paris", "2027-06-14", false),
+    ("Europe/London", "UTC", "2027-03-27,2027-11-01", true),
+    ("Europe/London", "UTC", "2027-03-27..2027-11-01", false),
+    ("Europe/London", "UTC", "2027-01-01,2027-03-28", false),
+    ("Europe/London", "UTC", "2027-10-31", false),
+
+    // Santiago skips this date's first hour, which is the only time that they differ.
+    ("America/Santiago", "America/Sao_Paulo", "2027-09-05", false),
+    ("America/Santiago", "America/La_Paz", "2027-09-04", true),
+  )
+  shooting = Dates.read(text) else panic("those are dates")
+  a = samples.plan_of("position: -89, 0\ntime zone: {first}").site
+  b = samples.plan_of("position: -89, 0\ntime zone: {second}").site
+  expect have_same_clocks(a, b, shooting) == expected
+  expect have_same_clocks(b, a, shooting) == expected
+}
