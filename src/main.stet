@@ -6,9 +6,12 @@ import system
 import time { Date }
 import ./card
 import ./dates { Dates }
+import ./hours { Hours }
 import ./mistake { Mistake }
-import ./plan
-import ./scenes { Scene, Shot }
+import ./order_file
+import ./plan { Plan }
+import ./running_order { Crew }
+import ./scenes { Minutes, Scene }
 import ./site { Site }
 import ./summary
 import ./survey
@@ -19,18 +22,29 @@ data Options {
   scenes: cli.File,  // the scene list, as CSV
   dates: Dates,      // the possible shooting dates, as in 2027-06-14..2027-06-18,2027-06-21
   out: cli.File,     // the folder for the cards, which is made if it's missing
-}
+  hours: Hours?,     // also make a running order for one crew, within hours such as 07:00-19:00
+  move: Minutes?,    // the minutes that the crew needs between sites, 60 by default
+} where move is none or hours is not none, "--move needs --hours"
+
+const default_move = 60
 
 type Surveys = List<cli.File> where it.size > 0
 
 Options is cli.Cli {
-  surveys as "SURVEY", scenes as "--scenes FILE", dates as "--dates DATES"
+  surveys as "SURVEY",
+  scenes as "--scenes FILE",
+  dates as "--dates DATES",
+  hours as "--hours HH:MM-HH:MM",
+  move as "--move MINUTES"
 }
+
+// Returns none if no running order is wanted.
+fn Options.crew(self) -> Crew? { Crew { hours: try @hours, move: @move else default_move } }
 
 // Each case holds the message for the user.
 type Failure = bad_input(Text) | bad_option(Text) | read_failed(Text) | write_failed(Text)
 
-// No card is written unless the surveys and the scene list were accepted and are out of its way,
+// No file is written unless the surveys and the scene list were accepted and are out of its way,
 // and nothing is ever removed, renamed or written in any other way.
 claim before io.save(_, _, _) {
   read_sites returned _ and read_scenes returned _ and check_inputs_are_spared returned _
@@ -70,52 +84,87 @@ fn read_sites(surveys: [cli.File], first_date: Date) -> List<Site> {
   sites
 }
 
-fn read_scenes(file: cli.File, sites: [Site]) -> List<Scene> {
+fn read_scenes(file: cli.File, sites: [Site], wants_prep: Bool) -> List<Scene> {
   claim if succeeds { io.read_text never failed and scenes.read returned _ }
 
   text = read_text(file)
-  scenes.read(text, sites) catch e { fail mistake_in(file, e) }
+  scenes.read(text, sites, wants_prep) catch e { fail mistake_in(file, e) }
 }
 
-fn card_path(folder: Path, site: Site) -> Path { "{folder}/{card.file_name(site.name)}" }
-
-fn check_inputs_are_spared(options: Options, sites: [Site]) {
-  for input in options.surveys + [options.scenes] {
-    for site in sites {
-      is_in_the_way = io.is_same_file(input.path(), card_path(options.out.path(), site)) catch e {
-        fail Failure.write_failed("{e}")
-      }
-
-      if is_in_the_way {
-        fail Failure.bad_option(
-          "the card for {site.name} would replace {input.text()}, which is an input"
-        )
-      }
+// One crew's hours can only be read from one clock.
+fn check_clocks_agree(sites: [Site], list: [Scene], dates: Dates) {
+  used = sites.filter(site => list.any(scene => scene.site == site.name))
+  for site in used {
+    if not plan.have_same_clocks(used[0], site, dates) {
+      fail Failure.bad_option(
+        "--hours needs one clock, but {used[0].name} and {site.name} have different clocks during"
+          + " the shooting dates"
+      )
     }
   }
 }
 
-// Returns a summary of each card.
-fn write_cards(folder: Path, sites: [Site], shots: [Shot], dates: Dates) -> List<Text> {
+fn order_path(folder: Path) -> Path { "{folder}/{order_file.name}" }
+
+fn card_path(folder: Path, site: Site) -> Path { "{folder}/{card.file_name(site.name)}" }
+
+fn check_inputs_are_spared(options: Options, sites: [Site]) {
+  folder = options.out.path()
+  for input in options.surveys + [options.scenes] {
+    for site in sites {
+      check_is_spared(input, card_path(folder, site), "the card for {site.name}")
+    }
+
+    if options.hours is not none {
+      check_is_spared(input, order_path(folder), "the running order")
+    }
+  }
+}
+
+fn check_is_spared(input: cli.File, output: Path, what: Str) {
+  is_in_the_way = io.is_same_file(input.path(), output) catch e { fail Failure.write_failed("{e}") }
+  if is_in_the_way {
+    fail Failure.bad_option("{what} would replace {input.text()}, which is an input")
+  }
+}
+
+// Writes the cards, and the running order if there's a crew. Returns a summary of each file.
+fn write_files(
+  folder: Path,
+  sites: [Site],
+  list: [Scene],
+  dates: Dates,
+  crew: Crew?,
+) -> List<Text> {
   // If any site's zone doesn't fit its longitude, no card is written.
   proved require every site in sites { site.has_fitting_zone(dates.earliest()) }
 
   io.make_folders(folder)
-  var summaries = List<Text>()
-  for site in sites {
-    site_plan = plan.for_site(site, shots, dates)
-    io.save(card_path(folder, site), card.page(site_plan).text())
-    summaries.push(summary.of(site_plan, card.file_name(site.name)))
-  }
+  shots = scenes.shots_of(list)
 
-  summaries
+  // Only a running order needs all of the plans in memory at once.
+  one_crew =
+    crew else return sites.map(site => write_card(folder, plan.for_site(site, shots, dates)))
+
+  plans = sites.map(site => plan.for_site(site, shots, dates))
+  order = running_order.make(plans, list, one_crew)
+  summaries = plans.map(site_plan => write_card(folder, site_plan))
+  io.save(order_path(folder), order_file.text(order, plans))
+  summaries + [summary.of_order(order, plans, order_file.name)]
+}
+
+fn write_card(folder: Path, site_plan: Plan) -> Text {
+  io.save(card_path(folder, site_plan.site), card.page(site_plan).text())
+  summary.of(site_plan, card.file_name(site_plan.site.name))
 }
 
 fn run(options: Options) {
   sites = read_sites(options.surveys, options.dates.earliest())
-  shots = scenes.shots_of(read_scenes(options.scenes, sites))
+  crew = options.crew()
+  list = read_scenes(options.scenes, sites, wants_prep: crew is not none)
+  if crew is not none { check_clocks_agree(sites, list, options.dates) }
   check_inputs_are_spared(options, sites)
-  summaries = write_cards(options.out.path(), sites, shots, options.dates) catch e {
+  summaries = write_files(options.out.path(), sites, list, options.dates, crew) catch e {
     fail Failure.write_failed("{e}")
   }
 

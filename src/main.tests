@@ -1,5 +1,7 @@
 // These tests run the real main on a simulated machine.
+import csv
 import server/scenarios { CommandResult, check_all_or_nothing, read_file, run_command, write_file }
+import ./samples { ringed_site }
 
 const london: Str = embed "../example/london.txt"
 const scene_list: Str = embed "../example/scenes.csv"
@@ -257,5 +259,305 @@ test "a zone is judged on the earliest date, and may be exactly 4 hours out" wit
     expect summer.exit_code == 1 and summer.stdout == "" and summer.stderr.contains("survey.txt:3:")
     expect run_on(ship, "1,Ship,Wide,side,60", "2027-06-14,2027-01-14")
       == CommandResult { stdout: "Ship (ship.html)\n{unmeasured_side}" }
+  })
+}
+
+// Runs the command on one survey, and a scene list whose last column is prep.
+fn run_with_prep(survey_text: Str, rows: Str, dates_and_more: Str) -> CommandResult {
+  write_file("survey.txt", survey_text)
+  write_file("scenes.csv", "scene,site,camera,light,minutes,prep\n{rows}")
+  run_command("survey.txt --scenes scenes.csv --out cards --dates {dates_and_more}")
+}
+
+// Returns the rows of the saved running order, after its header.
+fn saved_order() -> Text {
+  text = read_file("cards/running-order.csv") else panic("it wasn't saved")
+  text.strip_prefix("date,call,start,end,scene,site,camera,light,note\n") else panic("no header")
+}
+
+fn yard() -> Text { ringed_site("Yard", "51.5, -0.1", "Europe/London", 20) }
+
+fn park(permits: Str = "") -> Text {
+  ringed_site("Park", "51.5, -0.1", "Europe/London", 5, "{permits}camera: South, 180\n")
+}
+
+const yard_scenes = """
+  1 Arrival,Yard,,behind,120,30
+  2 Letter,Yard,East,behind,120,15
+  3 Chase,Yard,East,behind,90,
+  4 Close-ups,Yard,West,shade,30,10
+  5 Picnic,Yard,West,shade,240,
+  6 Vigil,Yard,East,shade,100,
+  7 Fight,Yard,East,behind,60,
+  """
+
+test "a running order is printed and saved, with each reason for leaving a scene out"
+    with scenarios {
+  stdout = """
+    Yard (yard.html)
+      1 Arrival    East  behind for 2 h         1 window, up to 3 h 48 min
+      1 Arrival    West  behind for 2 h         1 window, up to 3 h 48 min
+      2 Letter     East  behind for 2 h         1 window, up to 3 h 48 min
+      3 Chase      East  behind for 1 h 30 min  1 window, up to 3 h 48 min
+      4 Close-ups  West  shade for 30 min       2 windows, up to 2 h 21 min
+      5 Picnic     West  shade for 4 h          no window: the light is certain for only 2 h 21 min
+      6 Vigil      East  shade for 1 h 40 min   2 windows, up to 2 h 21 min
+      7 Fight      East  behind for 1 h         1 window, up to 3 h 48 min
+
+    Running order (running-order.csv)
+      2027-06-14  06:40–07:10  4 Close-ups  Yard  West
+      2027-06-14  07:27–09:27  2 Letter     Yard  East
+      2027-06-14  09:27–10:57  3 Chase      Yard  East
+      2027-06-14  14:47–16:47  1 Arrival    Yard  West
+
+    Left out
+      5 Picnic  no window
+      6 Vigil   outside the hours or permits
+      7 Fight   no room
+
+    """
+  with_tool(() => {
+    expect run_with_prep(yard(), yard_scenes, "2027-06-14 --hours 06:30-19:00")
+      == CommandResult { stdout }
+    expect saved_order() == """
+      2027-06-14,06:30,06:40,07:10,4 Close-ups,Yard,West,shade,
+      2027-06-14,07:12,07:27,09:27,2 Letter,Yard,East,behind,
+      2027-06-14,09:27,09:27,10:57,3 Chase,Yard,East,behind,
+      2027-06-14,14:17,14:47,16:47,1 Arrival,Yard,West,behind,
+      ,,,,5 Picnic,Yard,,shade,no window
+      ,,,,6 Vigil,Yard,,shade,outside the hours or permits
+      ,,,,7 Fight,Yard,,behind,no room
+
+      """
+  })
+}
+
+test "the crew moves once, and has an hour for it unless it's given another time" with scenarios {
+  rows = "1,Yard,East,behind,60,\n2,Park,South,side,60,20\n3,Yard,West,behind,60,\n"
+  stdout = """
+    Yard (yard.html)
+      1  East  behind for 1 h  1 window, up to 3 h 48 min
+      3  West  behind for 1 h  1 window, up to 3 h 48 min
+
+    Park (park.html)
+      2  South  side for 1 h  2 windows, up to 5 h 40 min
+
+    Running order (running-order.csv)
+      2027-06-14  07:20–08:20  2  Park  South
+      2027-06-14  09:05–10:05  1  Yard  East
+      2027-06-14  14:47–15:47  3  Yard  West
+
+    """
+  with_tool(() => {
+    expect run_with_prep(yard() + park(), rows, "2027-06-14 --hours 07:00-19:00 --move 45")
+      == CommandResult { stdout }
+    expect run_with_prep(yard() + park(), rows, "2027-06-14 --hours 07:00-19:00")
+      == CommandResult { stdout: stdout.replace("09:05–10:05", "09:20–10:20") }
+    expect run_with_prep(yard() + park(), rows, "2027-06-14 --hours 07:00-19:00 --move 0")
+      == CommandResult { stdout: stdout.replace("09:05–10:05", "08:20–09:20") }
+  })
+}
+
+test "a site with permits is booked first, and only inside them" with scenarios {
+  permits = "permit: 2027-06-14, 09:00-12:00\npermit: 2027-06-10..2027-06-14, 12:00-13:00\n"
+  rows = "1,Yard,East,behind,120,\n2,Park,South,behind,30,\n3,Yard,East,behind,120,\n"
+    + "4,Park,South,side,60,30\n5,Yard,West,behind,60,\n6,Park,South,side,180,\n"
+  stdout = """
+    Yard (yard.html)
+      1  East  behind for 2 h  3 windows, up to 3 h 48 min
+      3  East  behind for 2 h  3 windows, up to 3 h 48 min
+      5  West  behind for 1 h  3 windows, up to 3 h 48 min
+
+    Park (park.html)
+      2  South  behind for 30 min  6 windows, up to 41 min
+      4  South  side for 1 h       6 windows, up to 5 h 40 min
+      6  South  side for 3 h       6 windows, up to 5 h 40 min
+
+    Running order (running-order.csv)
+      2027-06-14  09:30–10:30  4  Park  South
+      2027-06-14  11:20–11:50  2  Park  South
+      2027-06-15  07:27–09:27  1  Yard  East
+      2027-06-15  14:47–15:47  5  Yard  West
+      2027-06-16  07:27–09:27  3  Yard  East
+
+    Left out
+      6  outside the hours or permits
+
+    """
+  with_tool(() => {
+    expect run_with_prep(yard() + park(permits), rows, "2027-06-14..2027-06-16 --hours 07:00-19:00")
+      == CommandResult { stdout }
+  })
+}
+
+test "a date holds ten scenes, and its times name their zone if the clocks change" with scenarios {
+  rows = List.filled_by(11, row => "{row + 1},Park,South,behind,10,5\n").join("")
+  stdout = """
+    Park (park.html)
+      1   South  behind for 10 min  2 windows, up to 4 h 48 min
+      2   South  behind for 10 min  2 windows, up to 4 h 48 min
+      3   South  behind for 10 min  2 windows, up to 4 h 48 min
+      4   South  behind for 10 min  2 windows, up to 4 h 48 min
+      5   South  behind for 10 min  2 windows, up to 4 h 48 min
+      6   South  behind for 10 min  2 windows, up to 4 h 48 min
+      7   South  behind for 10 min  2 windows, up to 4 h 48 min
+      8   South  behind for 10 min  2 windows, up to 4 h 48 min
+      9   South  behind for 10 min  2 windows, up to 4 h 48 min
+      10  South  behind for 10 min  2 windows, up to 4 h 48 min
+      11  South  behind for 10 min  2 windows, up to 4 h 48 min
+
+    Running order (running-order.csv)
+      2027-03-28  12:05 BST–12:15 BST  1   Park  South
+      2027-03-28  12:20 BST–12:30 BST  2   Park  South
+      2027-03-28  12:35 BST–12:45 BST  3   Park  South
+      2027-03-28  12:50 BST–13:00 BST  4   Park  South
+      2027-03-28  13:05 BST–13:15 BST  5   Park  South
+      2027-03-28  13:20 BST–13:30 BST  6   Park  South
+      2027-03-28  13:35 BST–13:45 BST  7   Park  South
+      2027-03-28  13:50 BST–14:00 BST  8   Park  South
+      2027-03-28  14:05 BST–14:15 BST  9   Park  South
+      2027-03-28  14:20 BST–14:30 BST  10  Park  South
+      2027-03-29  12:05–12:15          11  Park  South
+
+    """
+  with_tool(() => {
+    expect run_with_prep(park(), rows, "2027-03-28..2027-03-29 --hours 12:00-19:00")
+      == CommandResult { stdout }
+    expect saved_order()
+      .starts_with("2027-03-28,12:00 BST,12:05 BST,12:15 BST,1,Park,South,behind,\n")
+  })
+}
+
+test "under the midnight sun, a booking can end at 24:00 but not pass it" with scenarios {
+  lines = "permit: 2027-06-14, 22:00-23:00\npermit: 2027-06-14, 23:00-24:00\n"
+    + "permit: 2027-06-15, 00:00-01:30\ncamera: North, 0\n"
+  fjord = ringed_site("Fjord", "78.2, 15.6", "Arctic/Longyearbyen", 2, lines)
+  rows = "1,Fjord,North,behind,150,\n2,Fjord,North,behind,90,30\n3,Fjord,North,behind,60,20\n"
+  stdout = """
+    Fjord (fjord.html)
+      1  North  behind for 2 h 30 min  2 windows, up to 6 h 20 min
+      2  North  behind for 1 h 30 min  3 windows, up to 6 h 20 min
+      3  North  behind for 1 h         3 windows, up to 6 h 20 min
+
+    Running order (running-order.csv)
+      2027-06-14  22:30–24:00  2  Fjord  North
+      2027-06-15  00:20–01:20  3  Fjord  North
+
+    Left out
+      1  outside the hours or permits
+
+    """
+  with_tool(() => {
+    expect run_with_prep(fjord, rows, "2027-06-14..2027-06-15 --hours 00:00-24:00")
+      == CommandResult { stdout }
+    expect saved_order().starts_with("2027-06-14,22:00,22:30,24:00,2,Fjord,North,behind,\n")
+  })
+}
+
+test "the running order has its heading and its file even with no bookings" with scenarios {
+  with_tool(() => {
+    (rows, printed, saved) = each(
+      ("", "", ""),
+      ("1,Park,,side,999,", "\nLeft out\n  1  no window\n", ",,,,1,Park,,side,no window\n"),
+    )
+    ran = run_with_prep(park(), rows, "2027-06-14 --hours 07:00-19:00")
+    expect ran.exit_code == 0 and saved_order() == saved
+    expect ran.stdout.ends_with("\n\nRunning order (running-order.csv)\n{printed}")
+  })
+}
+
+test "bad hours, moves, permits and prep are refused, and nothing is written" with scenarios {
+  with_tool(() => {
+    (permit, prep, more, exit_code, message) = each(
+      ("", "", "--hours 19:00-07:00", 2, "--hours"),
+      ("", "", "--move 60", 2, "--move needs --hours"),
+      ("", "", "--hours 07:00-19:00 --move -1", 2, "--move"),
+      ("", "", "--hours 07:00-19:00 --move 1.5", 2, "--move"),
+      ("permit: 2027-06-14, 17:00-09:00\n", "", "--hours 07:00-19:00", 1, "survey.txt:4:"),
+      ("permit: 2027-06-14, 17:00-09:00\n", "", "", 1, "survey.txt:4:"),
+      ("", "-5", "--hours 07:00-19:00", 1, "scenes.csv:2:"),
+    )
+    ran = run_with_prep(park(permit), "1,Park,South,side,60,{prep}", "2027-06-14 {more}")
+    expect ran.exit_code == exit_code and ran.stdout == "" and ran.stderr.contains(message)
+    expect read_file("cards/park.html") is none and read_file("cards/running-order.csv") is none
+  })
+}
+
+test "without --hours, permits and prep change nothing, and no order is saved" with scenarios {
+  with_tool(() => {
+    plain = run_on(park(), "1,Park,South,side,60", "2027-06-14")
+    plain_card = card_called("park")
+    permitted = park("permit: 2027-01-01, 09:00-10:00\n")
+    expect run_with_prep(permitted, "1,Park,South,side,60,dolly", "2027-06-14") == plain
+    expect card_called("park") == plain_card and read_file("cards/running-order.csv") is none
+  })
+}
+
+test "--hours is refused if two sites have different clocks, and both have scenes" with scenarios {
+  sites =
+    yard() + park() + ringed_site("Quay", "48.85, 2.35", "Europe/Paris", 5, "camera: South, 180\n")
+  rows = "1,Park,South,side,60,\n2,Quay,South,side,60,\n"
+  with_tool(() => {
+    expect run_with_prep(sites, rows, "2027-06-14 --hours 07:00-19:00") == refusal(
+      2,
+      "--hours needs one clock, but Park and Quay have different clocks during the shooting dates",
+    )
+    expect read_file("cards/yard.html") is none
+    expect run_with_prep(sites, rows, "2027-06-14").exit_code == 0
+
+    expect run_with_prep(sites, "2,Quay,South,side,60,", "2027-06-14 --hours 08:00-19:00").exit_code
+      == 0
+    expect saved_order() == "2027-06-14,08:00,08:00,09:00,2,Quay,South,side,\n"
+  })
+}
+
+test "an input isn't replaced by the running order, and is in nobody's way without one"
+    with scenarios {
+  with_tool(() => {
+    (text, files) = each(
+      (scene_list, "london.txt --scenes cards/running-order.csv"),
+      (london, "cards/running-order.csv --scenes scenes.csv"),
+    )
+    write_file("cards/running-order.csv", text)
+    command = "{files} --dates 2027-06-14 --out {each("cards", "./cards/")}"
+    expect run_command("{command} --hours 07:00-19:00")
+      == refusal(2, "the running order would replace cards/running-order.csv, which is an input")
+    expect read_file("cards/mill-yard.html") is none
+    expect run_command(command).exit_code == 0
+    expect read_file("cards/running-order.csv") == text
+  })
+}
+
+test "a running order that can't be saved exits with 3" with scenarios {
+  with_tool(() => {
+    write_file("cards/running-order.csv/file", "it's a folder")
+    ran = run_command("london.txt {options} --hours 07:00-19:00")
+    expect ran.exit_code == 3 and ran.stdout == "" and ran.stderr.contains("running-order.csv")
+  })
+}
+
+test "whatever fails, the running order is the old one or the new one" with scenarios {
+  with_tool(() => {
+    // After this run the card stays the same, so the running order is the only file that changes.
+    expect run_with_prep(
+      park(),
+      "1,Park,South,side,60,",
+      "2027-06-14 --hours 07:00-19:00",
+    ).exit_code == 0
+    write_file("cards/running-order.csv", "the old order")
+    check_all_or_nothing(
+      "survey.txt --scenes scenes.csv --out cards --dates 2027-06-14 --hours 07:00-19:00"
+    )
+  })
+}
+
+test "names can't add cells or formulas to the running order, or control codes" with scenarios {
+  rows =
+    "\"4, \"\"the row\"\"\",Park,,side,60,\n=1+1\u{1b}[2J,Park,,side,60,\n@\u{1b},Park,,side,999,"
+  with_tool(() => {
+    ran = run_with_prep(park(), rows, "2027-06-14 --hours 07:00-19:00")
+    expect ran.exit_code == 0 and not ran.stdout.contains("\u{1b}")
+    expect csv.rows(saved_order(), ',').map(row => (row.size, row[4]))
+      == [(9, "4, \"the row\""), (9, "'=1+1\u{1b}[2J"), (9, "'@\u{1b}")]
   })
 }

@@ -61,12 +61,13 @@ fn choose_days(
   for row in positions(date_counts.size).sorted_by(row => date_counts[row]) {
     open = positions(days.size).filter(at => not candidates[at][row].slots.is_empty())
     for at in open.sorted_by(at => preference(taken[at], candidates[at][row].scene)) {
-      together = taken[at] + [candidates[at][row]]
-      if day_order.can_book(together, days[at], move) {
-        taken[at] = together
+      taken[at].push(candidates[at][row])
+      if day_order.can_book(taken[at], days[at], move) {
         chosen[row] = at
         break
       }
+
+      _ = taken[at].pop()
     }
   }
 

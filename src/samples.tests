@@ -21,12 +21,17 @@ pub fn plan_of(lines: Str, dates: Str = equinox, rows: Str = "") -> Plan {
   plan.for_site(site, scenes.shots_of(list), shooting)
 }
 
-// Returns the survey of a site whose skyline is level all around, with cameras called East and
-// West.
-pub fn ringed_site(name: Str, position: Str, zone: Str, height: Int) -> Text {
-  var lines = "site: {name}\nposition: {position}\ntime zone: {zone}\n"
+// Returns the survey of a site whose skyline is level all around.
+pub fn ringed_site(
+  name: Str,
+  position: Str,
+  zone: Str,
+  height: Int,
+  more: Str = "camera: East, 90\ncamera: West, 270\n",
+) -> Text {
+  var lines = "site: {name}\nposition: {position}\ntime zone: {zone}\n{more}"
   for bearing in 0..360 by 45 { lines.add("skyline: {bearing}, {height}\n") }
-  lines + "camera: East, 90\ncamera: West, 270\n"
+  lines
 }
 
 pub data Shoot { plans: List<Plan>, scenes: List<Scene> }

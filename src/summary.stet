@@ -2,6 +2,7 @@
 import printf
 import unicode
 import ./plan { Plan }
+import ./running_order { RunningOrder }
 import ./wording
 
 // Returns the site's name and its card's, and a line for each of its shots.
@@ -19,4 +20,22 @@ pub fn of(plan: Plan, file_name: Str) -> Text {
 
   lines = if rows.is_empty() { "  no scenes\n" } else { unicode.format_table(rows, []) }
   "{printf.replace_control_chars(plan.site.name)} ({file_name})\n{lines}"
+}
+
+// Returns a line for each booking, and then one for each scene that's left out.
+pub fn of_order(order: RunningOrder, plans: [Plan], file_name: Str) -> Text {
+  booked: List<List<Text>> = order.bookings.map(booking => {
+    scene = booking.scene
+    zone = plans[plan.find(plans, scene.site)].site.zone
+    times = wording.times(zone, booking.day, booking.period)
+    ["  {booking.date}", times, scene.name, scene.site, booking.camera.name]
+  })
+
+  var lines = "Running order ({file_name})\n{unicode.format_table(booked, [])}"
+  if not order.left_out.is_empty() {
+    rows: List<List<Text>> = order.left_out.map(left => ["  {left.scene.name}", left.reason.label])
+    lines.add("\nLeft out\n{unicode.format_table(rows, [])}")
+  }
+
+  lines
 }

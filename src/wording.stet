@@ -16,12 +16,18 @@ pub fn length(minutes: Int) -> Text {
 
 // Returns a period's times, for listing under a day. An end that's on another day has its date.
 pub fn times(zone: Zone, day: Period, period: Period) -> Text {
-  // An hour happens twice when the clocks go back, so around a change each time names its zone.
-  has_change = zone.next_change(min(day.start, period.start) - 1m) is some(change)
-    and change <= max(day.end, period.end)
-  suffix = if has_change { " %Z" } else { "" }
-
+  suffix = zone_suffix(zone, min(day.start, period.start), max(day.end, period.end))
   "{clock(zone, day, period.start, suffix)}–{clock(zone, day, period.end, suffix)}"
+}
+
+// Returns one time in a day, as `times` writes it.
+pub fn time_in(zone: Zone, day: Period, moment: Moment) -> Text {
+  clock(zone, day, moment, zone_suffix(zone, day.start, day.end))
+}
+
+// An hour happens twice when the clocks go back, so around a change each time names its zone.
+fn zone_suffix(zone: Zone, start: Moment, end: Moment) -> Text {
+  if zone.next_change(start - 1m) is some(change) and change <= end { " %Z" } else { "" }
 }
 
 fn clock(zone: Zone, day: Period, moment: Moment, suffix: Str) -> Text {
