@@ -3,7 +3,9 @@ import markup
 import unicode
 import zone { Zone }
 import ./angles
+import ./day_order { Booking }
 import ./plan { Day, Offer, Plan }
+import ./running_order { RunningOrder }
 import ./site { Site }
 import ./sky
 import ./skyline { Sunlight }
@@ -27,9 +29,10 @@ pub fn file_name(site_name: Str) -> Text {
   if stem.is_empty() { "site.html" } else { "{stem.first_bytes(max_name_bytes)}.html" }
 }
 
-pub fn page(plan: Plan) -> Html {
+pub fn page(plan: Plan, order: read RunningOrder? = none) -> Html {
   site = plan.site
   no_scenes: Html = if plan.offers.is_empty() { "<p>No scene is set here.</p>" } else { "" }
+  bookings: Html = if order is some(made) { order_section(site, made) } else { "" }
   """
     <!doctype html>
     <html lang="en">
@@ -41,7 +44,7 @@ pub fn page(plan: Plan) -> Html {
     {facts(site)}
     {timeline.key()}
     {diagrams(plan)}
-    <h2>Usable windows</h2>
+    {bookings}<h2>Usable windows</h2>
     {no_scenes}{plan.offers.map(offer => offer_section(plan, offer))}
     <h2>The sun, day by day</h2>
     <table>{plan.days.map(day => day_row(site.zone, day))}</table>
@@ -103,6 +106,33 @@ fn unmeasured(site: Site) -> Text {
   if gaps.is_empty() { return "They go all the way around." }
   arcs = gaps.map(gap => "{angles.label(gap.arc.start)} to {angles.label(gap.arc.end())}")
   "It's unknown clockwise from {arcs.join(", and from ")}."
+}
+
+fn order_section(site: Site, order: RunningOrder) -> Html {
+  booked = order.bookings.filter(booking => booking.scene.site == site.name)
+  bookings: Html = if booked.is_empty() {
+    "<p>Nothing is booked here.</p>"
+  } else {
+    "<table>{booked.map(booking => booking_row(site.zone, booking))}</table>"
+  }
+
+  var left_out = List<Html>()
+  for left in order.left_out.filter(left => left.scene.site == site.name) {
+    left_out.push("<p class='refused'>{left.scene.name}: {left.reason.label}</p>\n")
+  }
+
+  heading: Html = if left_out.is_empty() { "" } else { "<h3>Left out</h3>\n" }
+  "<h2>Running order</h2>\n{bookings}\n{heading}{left_out}"
+}
+
+fn booking_row(zone: Zone, booking: Booking) -> Html {
+  call = wording.time_in(zone, booking.day, booking.call)
+  times = wording.times(zone, booking.day, booking.period)
+  """
+    <tr><th>{wording.date(booking.date)}</th><td>{booking.scene.name} — {booking.camera.name}</td>
+    <td>call {call}, shoot <b>{times}</b></td></tr>
+
+    """
 }
 
 fn offer_section(plan: Plan, offer: Offer) -> Html {

@@ -1,5 +1,6 @@
 import html
-import ./samples { between, equinox, hours, plan_of, wall }
+import ./hours as clock { Hours }
+import ./samples { between, equinox, hours, plan_of, ringed_site, shoot_of, wall }
 import ./track { Spell }
 
 // Returns the words that a reader sees outside the drawings, with a | where a line or a cell ends.
@@ -16,8 +17,8 @@ fn words(source: Str) -> Text {
 }
 
 // Returns what a finished card says under a heading.
-fn under(heading: Str, plan: Plan) -> Text {
-  rest = page(plan).text().cut_text("<h2>{heading}</h2>").1 else panic("no such heading")
+fn under(heading: Str, plan: Plan, order: read RunningOrder? = none) -> Text {
+  rest = page(plan, order).text().cut_text("<h2>{heading}</h2>").1 else panic("no such heading")
   words(rest.cut_text("<h2>").0.cut_text("<footer>").0)
 }
 
@@ -148,4 +149,27 @@ test "a card's footer gives the rule for the sun between two readings" {
     "the sun is direct only above their top, which is the greatest height at which a straight edge"
       + " from one to the other appears. It's blocked below the lower reading"
   )
+}
+
+test "a card lists its own site's bookings with their calls, and its scenes that are left out" {
+  sites = ["Yard", "Lot", "Pier"].map(name => ringed_site(name, "51.5, -0.1", "Europe/London", 20))
+  rows =
+    "1,Yard,West,behind,60,30\n2,Lot,,shade,999,\n3,Yard,,behind,60,15\n<4>,Yard,,behind,60,999"
+  shoot = shoot_of(sites.join(""), "2027-06-14", rows)
+  crew = running_order.Crew { hours: Hours { start: 7 * 60, end: 19 * 60 }, move: 60 }
+  order = running_order.make(shoot.plans, shoot.scenes, crew)
+
+  expect shoot.plans.map(plan => under("Running order", plan, order)) == [
+    "Mon 14 Jun 2027 | 3 — East | call 07:12, shoot 07:27–08:27"
+      + " | Mon 14 Jun 2027 | 1 — West | call 14:17, shoot 14:47–15:47"
+      + " | Left out | <4>: outside the hours or permits",
+    "Nothing is booked here. | Left out | 2: no window",
+    "Nothing is booked here.",
+  ]
+
+  // It comes just above the windows, and the rest of the card is as it is without it.
+  card = page(shoot.plans[0], order).text()
+  section = "<h2>Running order</h2>" + between(card, "<h2>Running order</h2>", "<h2>Usable")[0]
+  expect card.replace(section, "") == page(shoot.plans[0]).text()
+  expect section.count("<h2>") == 1
 }

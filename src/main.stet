@@ -10,7 +10,7 @@ import ./hours { Hours }
 import ./mistake { Mistake }
 import ./order_file
 import ./plan { Plan }
-import ./running_order { Crew }
+import ./running_order { Crew, RunningOrder }
 import ./scenes { Minutes, Scene }
 import ./site { Site }
 import ./summary
@@ -148,13 +148,13 @@ fn write_files(
 
   plans = sites.map(site => plan.for_site(site, shots, dates))
   order = running_order.make(plans, list, one_crew)
-  summaries = plans.map(site_plan => write_card(folder, site_plan))
+  summaries = plans.map(site_plan => write_card(folder, site_plan, order))
   io.save(order_path(folder), order_file.text(order, plans))
   summaries + [summary.of_order(order, plans, order_file.name)]
 }
 
-fn write_card(folder: Path, site_plan: Plan) -> Text {
-  io.save(card_path(folder, site_plan.site), card.page(site_plan).text())
+fn write_card(folder: Path, site_plan: Plan, order: read RunningOrder? = none) -> Text {
+  io.save(card_path(folder, site_plan.site), card.page(site_plan, order).text())
   summary.of(site_plan, card.file_name(site_plan.site.name))
 }
 

@@ -329,6 +329,8 @@ test "a running order is printed and saved, with each reason for leaving a scene
       ,,,,7 Fight,Yard,,behind,no room
 
       """
+    expect card_called("yard").contains("call 06:30, shoot <b>06:40–07:10</b>")
+    expect card_called("yard").contains("7 Fight: no room")
   })
 }
 
