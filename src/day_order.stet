@@ -30,9 +30,32 @@ pub fn can_book(candidates: [Candidate], day: Day, move: Minutes) -> Bool {
 
 // Takes scenes that `can_book` accepts, in the list's order. Returns their bookings in time order.
 pub fn book(candidates: [Candidate], day: Day, move: Minutes) -> List<Booking> {
+  claim every booking in result {
+    any candidate in candidates { booking.is_made_from(candidate, day) }
+  }
+
+  claim are_apart(result, move)
+
+  // No scene is lost or repeated.
+  claim every row: Size {
+    result.count(booking => booking.row == row) == candidates.count(other => other.row == row)
+  }
+
   var left = copy candidates, bookings = List<Booking>()
   var progress = Progress { free: day.period.start }
   while not left.is_empty() {
+    invariant every candidate in left { candidates.has(candidate) }
+    invariant every booking in bookings {
+      any candidate in candidates { booking.is_made_from(candidate, day) }
+    }
+
+    invariant are_apart(bookings, move)
+    invariant every booking in bookings { progress.has_finished(booking, move) }
+    invariant every row: Size {
+      bookings.count(booking => booking.row == row) + left.count(other => other.row == row)
+        == candidates.count(other => other.row == row)
+    }
+
     next = left.remove(progress.best_next(left, move))
     found = progress.earliest(next, move) else panic("it was chosen because it fits")
     bookings.push(Booking {
@@ -55,15 +78,15 @@ fn Progress.has_to_move(self, scene: Scene) -> Bool { @site is some(site) and si
 
 // Returns the earliest time for a scene to come next, from the first camera that serves then.
 fn Progress.earliest(self, next: Candidate, move: Minutes) -> Slot? {
+  claim if result is some(found) { @allows(next, found, move) }
+
   call = if @has_to_move(next.scene) { @free + 1m * move } else { @free }
   var best: Slot? = none
   for slot in next.slots {
-    start = max(slot.period.start, call + 1m * next.scene.prep)
-    if start >= slot.period.end
-        or Period { start, end: slot.period.end }.minutes() < next.scene.minutes {
-      continue
-    }
+    invariant if best is some(found) { @allows(next, found, move) }
 
+    start = max(slot.period.start, call + 1m * next.scene.prep)
+    if (slot.period.end - start) / 1m < next.scene.minutes { continue }
     if best is some(other) and other.period.start <= start { continue }
     best = Slot {
       camera: slot.camera,
@@ -100,9 +123,8 @@ fn Progress.best_next(self, left: [Candidate], move: Minutes) -> Size {
 fn Progress.best_ending(self, left: [Candidate], move: Minutes) -> (Int, Moment)? {
   require left.size <= max_scenes
 
-  // The crew can always wait. So of the orders that have done the same scenes, with the same last
-  // one and as many moves, only the one that's free first is kept. The scenes that are done are
-  // bits.
+  // An order's key is a bit for each scene that it has done, its last scene and its moves. The crew
+  // can always wait, so of the orders with one key, only the one that's free first is kept.
   var orders = Map.of_pairs([((0, 0, @moves), self)])
   for _ in left {
     var longer = Map<(Int, Int, Int), Progress>()
@@ -120,4 +142,46 @@ fn Progress.best_ending(self, left: [Candidate], move: Minutes) -> (Int, Moment)
   }
 
   orders.map((_, progress) => (progress.moves, progress.free)).min()
+}
+
+// Whether each booking ends by every later one's call, with time to move if they're on one date.
+pub spec fn are_apart(bookings: [Booking], move: Minutes) -> Bool {
+  every i in 0..bookings.size {
+    every j in 0..i { bookings[j].is_done_before(bookings[i], move) }
+  }
+}
+
+pub spec fn Booking.is_done_before(self, later: Booking, move: Minutes) -> Bool {
+  needed = if @date == later.date and @scene.site != later.scene.site { move } else { 0 }
+  later.call.micros() >= @period.end.micros() + 60_000_000 * needed
+}
+
+pub spec fn Booking.is_made_from(self, candidate: Candidate, day: Day) -> Bool {
+  @row == candidate.row
+    and @scene == candidate.scene
+    and @date == day.date
+    and @day == day.period
+    and @has_its_minutes()
+    and any slot in candidate.slots { slot.camera == @camera and slot.period.covers(@period) }
+}
+
+// Whether it has exactly its prep, and then exactly its minutes.
+pub spec fn Booking.has_its_minutes(self) -> Bool {
+  @period.start.micros() == @call.micros() + 60_000_000 * @scene.prep
+    and @period.end.micros() == @period.start.micros() + 60_000_000 * @scene.minutes
+}
+
+spec fn Progress.allows(self, next: Candidate, found: Slot, move: Minutes) -> Bool {
+  needed = if @has_to_move(next.scene) { move } else { 0 }
+  found.period.start.micros() >= @free.micros() + 60_000_000 * (needed + next.scene.prep)
+    and found.period.end.micros() == found.period.start.micros() + 60_000_000 * next.scene.minutes
+    and any slot in next.slots {
+      slot.camera == found.camera and slot.period.covers(found.period)
+    }
+}
+
+// Whether the booking is over, and the crew has had its move if it's now somewhere else.
+spec fn Progress.has_finished(self, booking: Booking, move: Minutes) -> Bool {
+  needed = if @has_to_move(booking.scene) { move } else { 0 }
+  @site is not none and @free.micros() >= booking.period.end.micros() + 60_000_000 * needed
 }

@@ -50,6 +50,8 @@ claim before io.save(_, _, _) {
   read_sites returned _ and read_scenes returned _ and check_inputs_are_spared returned _
 }
 
+claim before running_order.make(_, _, _) { check_clocks_agree returned _ }
+
 claim never uses files except [io.read_text, io.is_same_file, io.make_folders, io.save]
 
 fn read_text(file: cli.File) -> Text {

@@ -27,6 +27,7 @@ pub type Plan {
   pub readonly days: List<Day>,
   pub readonly offers: List<Offer>,
 }
+  claim follow_one_another(@days)
 
 // Ignores the shots that are at other sites.
 pub fn for_site(site: Site, shots: [Shot], dates: Dates) -> Plan {
@@ -45,6 +46,14 @@ pub fn for_site(site: Site, shots: [Shot], dates: Dates) -> Plan {
   for at, run in dates.runs {
     invariant days.map(day => day.date) == dates.runs[..at].flat_map(earlier => earlier.dates())
     invariant every day in days { day.is_true(site) }
+    invariant every i in 0..days.size {
+      every j in 0..i { days[j].date < days[i].date }
+    }
+
+    invariant every day in days {
+      any earlier in dates.runs[..at] { earlier.first <= day.date <= earlier.last }
+    }
+
     invariant offers.size == wanted.size
     invariant every i, offer in offers {
       offer.shot == wanted[i] and offer.is_done(site, dates.runs[..at])
@@ -67,6 +76,7 @@ pub fn for_site(site: Site, shots: [Shot], dates: Dates) -> Plan {
     days.append(days_of(site, run, track))
   }
 
+  proof days_follow(site, days)
   Plan { site, days, offers }
 }
 
@@ -188,4 +198,12 @@ pub spec fn Day.is_true(self, site: Site) -> Bool {
   @period == period_of(site, @date, @date)
     and @period.is_filled_by(@spells)
     and every spell in @spells { spell.is_true(site.place, site.skyline) }
+}
+
+pub spec fn follow_one_another(days: [Day]) -> Bool {
+  every i in 0..days.size {
+    every j in 0..i {
+      days[j].date < days[i].date and days[j].period.end <= days[i].period.start
+    }
+  }
 }

@@ -1,4 +1,6 @@
 // Gives each scene a date, and makes the crew's running order.
+part proofs/running_order
+
 import ./day_order { Booking }
 import ./hours { Hours }
 import ./plan { Day, Plan }
@@ -22,6 +24,22 @@ pub type RunningOrder { pub readonly bookings: List<Booking>, pub readonly left_
 // Takes a plan for each scene's site. Those sites have to have the same clocks, since the first
 // scene's days are used for all.
 pub fn make(plans: [Plan], scenes: [Scene], crew: Crew) -> RunningOrder {
+  // Every booked minute has the scene's light, and it and its prep are inside the hours and
+  // permits.
+  claim every booking in result.bookings { is_sound(booking, plans, scenes, crew.hours) }
+
+  // The crew is never booked twice at once, and on each date it has its time to move.
+  claim day_order.are_apart(result.bookings, crew.move)
+
+  // Every scene is booked once, or else listed once as left out.
+  claim every row in 0..scenes.size {
+    result.bookings.count(booking => booking.row == row)
+        + result.left_out.count(left => left.row == row)
+      == 1
+  }
+
+  claim every left in result.left_out { left.row < scenes.size and left.scene == scenes[left.row] }
+
   if scenes.is_empty() { return RunningOrder { bookings: [], left_out: [] } }
 
   days = plans[plan.find(plans, scenes[0].site)].days
@@ -34,12 +52,33 @@ pub fn make(plans: [Plan], scenes: [Scene], crew: Crew) -> RunningOrder {
 
   var bookings = List<Booking>()
   for at, day in days {
+    invariant every booking in bookings { is_sound(booking, plans, scenes, crew.hours) }
+    invariant day_order.are_apart(bookings, crew.move)
+    invariant every booking in bookings {
+      any earlier in days[..at] { is_on(booking, earlier) }
+    }
+
+    invariant every row in 0..scenes.size {
+      bookings.count(booking => booking.row == row)
+        == if chosen[row] is some(its_day) and its_day < at { 1 } else { 0 }
+    }
+
     there = candidates[at].filter(candidate => chosen[candidate.row] == at)
-    bookings.append(day_order.book(there, day, crew.move))
+    proof chosen_rows_are_there(candidates[at], chosen, at)
+    booked = day_order.book(there, day, crew.move)
+    proof day_is_sound(plans, scenes, crew.hours, day, candidates[at], booked)
+    proof days_are_apart(days, at, bookings, booked, crew.move)
+    bookings.append(booked)
   }
 
   var left_out = List<LeftOut>()
   for row, scene in scenes {
+    invariant every left in left_out { left.row < row and left.scene == scenes[left.row] }
+    invariant every other in 0..scenes.size {
+      left_out.count(left => left.row == other)
+        == if other < row and chosen[other] is none { 1 } else { 0 }
+    }
+
     if chosen[row] is none {
       left_out.push(LeftOut { row, scene, reason: reason_for(plans, scene, date_counts[row]) })
     }
@@ -56,6 +95,11 @@ fn choose_days(
   date_counts: [Size],
   move: Minutes,
 ) -> List<Size?> {
+  claim result.size == date_counts.size
+  claim every choice in result {
+    if choice is some(at) { at < days.size }
+  }
+
   var chosen = List<Size?>.filled(date_counts.size, none)
   var taken = days.map(_ => List<Candidate>())
   for row in positions(date_counts.size).sorted_by(row => date_counts[row]) {
@@ -89,4 +133,17 @@ fn reason_for(plans: [Plan], scene: Scene, date_count: Size) -> Reason {
   }
 
   if date_count == 0 { :closed } else { :no_room }
+}
+
+// Whether it's a row of the list, for exactly its minutes, at a time that's allowed on a shooting
+// date.
+pub spec fn is_sound(booking: Booking, plans: [Plan], scenes: [Scene], hours: Hours) -> Bool {
+  booking.row < scenes.size
+    and booking.scene == scenes[booking.row]
+    and booking.has_its_minutes()
+    and slots.is_allowed(plans, hours, booking.day, booking.scene, booking.camera, booking.period)
+    and any plan in plans {
+      plan.site.name == scenes[0].site
+        and any day in plan.days { day.date == booking.date and day.period == booking.day }
+    }
 }
