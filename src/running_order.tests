@@ -193,3 +193,29 @@ test "a running order agrees with a plain model of the rules" (
   expect (bookings, order.left_out.map(left => (Int(left.row), left.reason)))
     == plain_order(shoot, crew)
 }
+
+type Crowd = List<(Few, Few, Step)> where 5 <= it.size <= 9
+
+test "a scene is left out only if no date can take it beside the scenes that it ends up with" (
+  crowd: Crowd,
+  move: Step,
+) {
+  sites =
+    [0, 1, 2].map(site => ringed_site("S{site}", "51.5, -0.1", "Europe/London", 5 + 10 * site))
+  var list = ""
+  for row, (site, camera, length) in crowd {
+    list.add("{row},S{site},{["", "East", "West"][camera]},behind,{100 + 15 * length},10\n")
+  }
+
+  shoot = shoot_of(sites.join(""), "2027-06-14..2027-06-15", list)
+  crew = crew_of("07:00-18:00", 20 * move)
+  order = make(shoot.plans, shoot.scenes, crew)
+  for day in shoot.plans[0].days {
+    choices = List.filled_by(crowd.size, row => plain_choices(shoot, crew, row, day.date))
+    there =
+      order.bookings.filter(booking => booking.date == day.date).map(booking => Int(booking.row))
+    for left in order.left_out {
+      expect plain_orders(shoot, crew, choices, [], there + [left.row]).is_empty()
+    }
+  }
+}
