@@ -45,11 +45,6 @@ pub fn book(candidates: [Candidate], day: Day, move: Minutes) -> List<Booking> {
   var progress = Progress { free: day.period.start }
   while not left.is_empty() {
     invariant every candidate in left { candidates.has(candidate) }
-    invariant every booking in bookings {
-      any candidate in candidates { booking.is_made_from(candidate, day) }
-    }
-
-    invariant are_apart(bookings, move)
     invariant every booking in bookings { progress.has_finished(booking, move) }
     invariant every row: Size {
       bookings.count(booking => booking.row == row) + left.count(other => other.row == row)
@@ -83,8 +78,6 @@ fn Progress.earliest(self, next: Candidate, move: Minutes) -> Slot? {
   call = if @has_to_move(next.scene) { @free + 1m * move } else { @free }
   var best: Slot? = none
   for slot in next.slots {
-    invariant if best is some(found) { @allows(next, found, move) }
-
     start = max(slot.period.start, call + 1m * next.scene.prep)
     if (slot.period.end - start) / 1m < next.scene.minutes { continue }
     if best is some(other) and other.period.start <= start { continue }

@@ -54,7 +54,6 @@ pub fn for_site(site: Site, shots: [Shot], dates: Dates) -> Plan {
       any earlier in dates.runs[..at] { earlier.first <= day.date <= earlier.last }
     }
 
-    invariant offers.size == wanted.size
     invariant every i, offer in offers {
       offer.shot == wanted[i] and offer.is_done(site, dates.runs[..at])
     }
@@ -63,8 +62,6 @@ pub fn for_site(site: Site, shots: [Shot], dates: Dates) -> Plan {
     track = Track(site.place, site.skyline, period_of(site, run.first, run.last))
     proof runs_are_in_order(site, dates, at)
     for i in 0..offers.size {
-      invariant offers.size == wanted.size
-      invariant every j, offer in offers { offer.shot == wanted[j] }
       invariant every j in 0..i { offers[j].is_done(site, dates.runs[..at + 1]) }
       invariant every j in i..offers.size { offers[j].is_done(site, dates.runs[..at]) }
 

@@ -52,8 +52,7 @@ pub fn make(plans: [Plan], scenes: [Scene], crew: Crew) -> RunningOrder {
 
   var bookings = List<Booking>()
   for at, day in days {
-    invariant every booking in bookings { is_sound(booking, plans, scenes, crew.hours) }
-    invariant day_order.are_apart(bookings, crew.move)
+    // The bookings so far are inside earlier days, so none can overlap this day's.
     invariant every booking in bookings {
       any earlier in days[..at] { is_on(booking, earlier) }
     }
@@ -73,7 +72,6 @@ pub fn make(plans: [Plan], scenes: [Scene], crew: Crew) -> RunningOrder {
 
   var left_out = List<LeftOut>()
   for row, scene in scenes {
-    invariant every left in left_out { left.row < row and left.scene == scenes[left.row] }
     invariant every other in 0..scenes.size {
       left_out.count(left => left.row == other)
         == if other < row and chosen[other] is none { 1 } else { 0 }

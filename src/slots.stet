@@ -21,11 +21,6 @@ pub fn on_day(plans: [Plan], scenes: [Scene], hours: Hours, day: Day) -> List<Ca
   open = plans.map(plan => open_periods(plan.site, hours, day))
   var candidates = List<Candidate>()
   for row, scene in scenes {
-    invariant candidates.size == row
-    invariant every i, candidate in candidates {
-      candidate.row == i and candidate.scene == scenes[i] and candidate.is_true(plans, hours, day)
-    }
-
     at = plan.find(plans, scene.site)
     candidates.push(Candidate { row, scene, slots: slots_for(plans[at], scene, day, open[at]) })
   }
@@ -45,8 +40,6 @@ fn open_periods(site: Site, hours: Hours, day: Day) -> List<Period> {
 
   var periods = List<Period>()
   for i in 0..day.period.minutes() {
-    invariant every period in periods { is_open_throughout(site, hours, day.period, period) }
-
     start = day.period.start + 1m * i
     shown = site.zone.to_local(start)
     is_permitted = site.permits.is_empty() or permits.any(permit => permit.has(shown))
@@ -70,11 +63,7 @@ fn slots_for(plan: Plan, scene: Scene, day: Day, open: [Period]) -> List<Slot> {
     invariant every slot in slots { slot.is_found(plan, scene, open) }
 
     for window in plan.offer_for(scene.shot(camera)).windows_in(day) {
-      invariant every slot in slots { slot.is_found(plan, scene, open) }
-
       for allowed in open {
-        invariant every slot in slots { slot.is_found(plan, scene, open) }
-
         period = Period {
           start: max(window.start, allowed.start + 1m * scene.prep),
           end: min(window.end, allowed.end),

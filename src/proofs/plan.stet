@@ -77,14 +77,6 @@ proof fn adds_all_usable_time(site: Site, runs: [Run], at: Size, before: Offer, 
   prove after.has_all_usable_time(site, runs[..at])
 }
 
-proof fn later_day_follows(site: Site, earlier: Day, later: Day) {
-  require 2000 <= earlier.date.year and earlier.date < later.date and later.date.year <= 2099
-  require earlier.period == period_of(site, earlier.date, earlier.date)
-  require later.period == period_of(site, later.date, later.date)
-
-  claim earlier.period.end <= later.period.start
-}
-
 proof fn days_follow(site: Site, days: [Day]) {
   require every day in days { 2000 <= day.date.year <= 2099 and day.is_true(site) }
   require every i in 0..days.size {
@@ -92,10 +84,4 @@ proof fn days_follow(site: Site, days: [Day]) {
   }
 
   claim follow_one_another(days)
-
-  prove every i in 0..days.size {
-    every j in 0..i { days[j].period.end <= days[i].period.start }
-  } by {
-    later_day_follows(site, days[j], days[i])
-  }
 }

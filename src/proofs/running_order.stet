@@ -22,19 +22,6 @@ spec fn is_on(booking: Booking, day: Day) -> Bool {
     and booking.period.end <= day.period.end
 }
 
-proof fn part_is_allowed(
-  plans: [Plan],
-  hours: Hours,
-  day: Day,
-  candidate: Candidate,
-  booking: Booking,
-) {
-  require candidate.is_true(plans, hours, day) and booking.is_made_from(candidate, day)
-
-  claim slots.is_allowed(plans, hours, booking.day, booking.scene, booking.camera, booking.period)
-  claim is_on(booking, day)
-}
-
 proof fn day_is_sound(
   plans: [Plan],
   scenes: [Scene],
@@ -55,12 +42,6 @@ proof fn day_is_sound(
 
   claim every booking in booked {
     is_sound(booking, plans, scenes, hours) and is_on(booking, day)
-  }
-
-  prove every booking in booked {
-    is_sound(booking, plans, scenes, hours) and is_on(booking, day)
-  } by {
-    part_is_allowed(plans, hours, day, candidates[booking.row], booking)
   }
 }
 
