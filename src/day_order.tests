@@ -1,3 +1,4 @@
+import random
 import ./samples
 
 fn minute(count: Int) -> Moment { samples.hours(0, 24).start + 1m * count }
@@ -116,7 +117,7 @@ type Offset = Int where 0 <= it <= 50
 type Spans = List<(Offset, Offset)> where 1 <= it.size <= 3
 type Drawn = List<(Few, Few, Few, Spans)> where 1 <= it.size <= 6
 
-test "a date's bookings are the best of all its orders" (drawn: Drawn, move: Few) {
+fn check_is_best(drawn: Drawn, move: Few) {
   sketches = drawn.map(((site, length, prep, spans)) => Sketch {
     site,
     minutes: 1 + 3 * length,
@@ -131,4 +132,22 @@ test "a date's bookings are the best of all its orders" (drawn: Drawn, move: Few
   })
 
   expect booked(sketches, 4 * move) == best
+}
+
+test "a date's bookings are the best of all its orders" (drawn: Drawn, move: Few) {
+  check_is_best(drawn, move)
+}
+
+// Generated values lean toward 0, and then most orders end at the same time.
+test "a busy date's bookings are the best too, with slots that are spread out" {
+  var rng = random.new(1)
+  for _ in 0..300 {
+    drawn = List.filled_by(6, _ => {
+      spans: Spans = List.filled_by(2, _ => (rng.below(51), rng.below(51)))
+      scene: (Few, Few, Few, Spans) = (rng.below(3), rng.below(3), rng.below(3), spans)
+      scene
+    })
+
+    check_is_best(drawn, rng.below(3))
+  }
 }

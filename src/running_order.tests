@@ -1,3 +1,4 @@
+import random
 import time
 import ./samples { Shoot, ringed_site, shoot_of }
 import ./site { Site }
@@ -158,7 +159,7 @@ fn hours_of(start: Step, shorter: Step) -> Hours {
   Hours { start: 90 * start, end: min(24 * 60, 90 * start + 180 * (8 - shorter)) }
 }
 
-test "a running order agrees with a plain model of the rules" (
+fn check_with_model(
   setting: Setting,
   permits: Permits,
   rows: Rows,
@@ -192,6 +193,36 @@ test "a running order agrees with a plain model of the rules" (
 
   expect (bookings, order.left_out.map(left => (Int(left.row), left.reason)))
     == plain_order(shoot, crew)
+}
+
+test "a running order agrees with a plain model of the rules" (
+  setting: Setting,
+  permits: Permits,
+  rows: Rows,
+  shift: (Step, Step),
+  move: Step,
+) {
+  check_with_model(setting, permits, rows, shift, move)
+}
+
+// Generated lists are mostly short, and their scenes seldom compete for a date.
+test "a busy running order agrees with the model too" {
+  var rng = random.new(1)
+  for round in 0..120 {
+    permits: Permits =
+      List.filled_by(2, _ => (rng.below(3), rng.below(3), rng.below(8), rng.below(8)))
+    rows: Rows = List.filled_by(5 + round % 3, _ => {
+      (rng.below(3), rng.below(3), windows.Light.all[rng.below(3)], rng.below(8), rng.below(3))
+    })
+
+    check_with_model(
+      Setting.all[round % 4],
+      permits,
+      rows,
+      (rng.below(8), rng.below(6)),
+      rng.below(8),
+    )
+  }
 }
 
 type Crowd = List<(Few, Few, Step)> where 5 <= it.size <= 9
