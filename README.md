@@ -2,7 +2,8 @@
 
 Combines scouts' skyline measurements with a scene list, and writes a card for each site. A card is
 one printable web page. It has two sun diagrams, the windows in which each scene has its light, and
-the times at which the skyline blocks the sun on each date.
+the times at which the skyline blocks the sun on each date. With `--hours`, it also makes a
+[running order](#the-running-order) for one crew.
 
     stet build
     tmp/main example/london.txt --scenes example/scenes.csv \
@@ -17,9 +18,9 @@ camera, such as:
 
 You can give several surveys, and any dates from 2000 to 2099. It exits with 0 if the cards were
 written, even if a scene has no window. It exits with 1 for a mistake in a file, 2 for a wrong option
-or a file that can't be read as UTF-8, and 3 if it can't write. An `--out` folder in which a card would
-replace one of the inputs is a wrong option. Each year of consecutive dates takes about 20 MB of
-memory.
+or a file that can't be read as UTF-8, and 3 if it can't write. An `--out` folder in which a card or the
+running order would replace one of the inputs is a wrong option. Each year of consecutive dates takes
+about 20 MB of memory. A running order adds more, since every site's windows are kept at once.
 
 ## A survey
 
@@ -44,6 +45,7 @@ from north. Measure the skyline from where the actors will stand.
 | `skyline` | A bearing, and the skyline's height above level there. Repeat it, in any order. |
 | `declination` | Optional. How far east of true north the compass points, which is added to each bearing. |
 | `max gap` | Optional. Neighboring readings that are farther apart than this aren't joined. It's 45 by default. |
+| `permit` | Optional. One date or range, and hours, as in `2027-06-14..2027-06-18, 09:00-17:00`. Repeat it to add more. A site with none is always open. Permits limit bookings, and never change windows. |
 
 A zone's offset from UTC, at 12:00 UTC on the earliest shooting date, is compared with the longitude,
 at 15° an hour, the shorter way around a 24-hour clock. More than 4 hours apart is a mistake. Sites
@@ -85,6 +87,55 @@ to try each one at the site.
 
 The sun is down until its center is 0.5° up, even over a lower skyline. Twilight isn't shade.
 
+An optional `prep` column gives the whole minutes of setting up just before a scene. Blank is 0, and
+prep needs no light. Without `--hours`, the column is ignored.
+
+## The running order
+
+Add `--hours 07:00-19:00` to the command above, and the summary is followed by:
+
+    Running order (running-order.csv)
+      2027-06-14  09:13–10:13  7 The handover  Mill Yard    Loading door
+      2027-06-14  14:49–16:19  4 Mara arrives  Mill Yard    Gate
+      2027-06-15  07:00–07:45  12 The letter   Heath Ridge  Bench
+
+    Left out
+      9 Close-ups      outside the hours or permits
+      13 Picnic        no window
+      15 Walking home  no window
+
+Hours cover each minute in which the site's clocks show from the first time up to, but not including,
+the second, which may be 24:00. `--move 45` gives the whole minutes needed between sites. It's 60 by
+default, and needs `--hours`. `--hours` is a wrong option if two sites with scenes have different
+clocks at any time in the shooting dates.
+
+Each row of the scene list is booked at most once, for exactly its minutes, inside one of its
+windows. With its prep, it lies within one shooting date, the hours and its site's permits. Bookings
+never overlap, and on one date those at different sites are at least the move apart. Both rules count
+the prep as part of the booking.
+
+1. The scenes that would fit alone on the fewest dates go first, with ties in the list's order.
+2. Each gets a date on which it and the scenes already there can all be booked, in any order and from
+   any of their cameras. A date that already has its site is preferred, then an empty one, then any
+   other, and the earliest of each kind.
+3. Each date takes the order with the fewest moves, then the earliest finish, then the one whose first
+   differing scene is higher in the list.
+4. In that order, each scene starts as early as it can. A blank camera becomes the survey's first that
+   serves at that time.
+
+It has these limits:
+
+- A date holds at most 10 scenes.
+- A scene never changes date once it has one, so another choice of dates might fit more scenes.
+- No time is kept for a move between one date's last scene and the next date's first.
+
+A scene is left out with `no window` if it has none, or else `outside the hours or permits` if it fits
+no date even alone, or else `no room`. The exit is still 0.
+
+running-order.csv is saved beside the cards. `call` is when the prep begins, and the scenes that are
+left out come last, with the reason as the note. Each card also lists its own site's bookings and
+left-out scenes, above the windows. 200 scenes at 30 sites over 60 dates take a few seconds.
+
 ## What's proved, and what's tested
 
 The program makes a plan for each site, and prints the card from it. Each minute is judged by the
@@ -106,9 +157,22 @@ and dates as they were read, it's proved of every plan that:
   sunlight that it was judged to have. This needs days to start on whole minutes, which is checked on
   every call.
 
-It's also proved that no card is saved until the surveys and the scene list have been accepted and
+Given those plans, and the scenes, hours, move and permits as they were read, it's proved of every
+running order that:
+
+- Each booking has exactly its scene's prep and then its minutes. Those minutes are inside a window
+  at its site for that light, facing the way of one of the scene's cameras.
+- With its prep, it's inside one shooting date, the hours and its site's permits, by what the site's
+  clocks show as each minute begins. The dates begin and end by the clocks of the first scene's site.
+  That the other sites' clocks agree is checked first, and that check is only tested.
+- Bookings are in time order and never overlap, prep included. On one date, any two at different
+  sites are at least the move apart.
+- Every scene is either booked once or listed once as left out. That a scene is left out only when no
+  date can take it is only tested.
+
+It's also proved that no file is saved until the surveys and the scene list have been accepted and
 every site's zone has been found to fit, and that the program never removes a file. The sum that says
-whether a zone fits is only tested, and so is noticing that a card would replace an input. No proof
+whether a zone fits is only tested, and so is noticing that a file would replace an input. No proof
 rules out a crash.
 
 The rest is only tested:
@@ -118,9 +182,11 @@ The rest is only tested:
 | Where the sun is, and its patch | Against published values, and the patch's size at every height. |
 | The top between two readings | Against a search along the edge, and with the sun behind generated beams in space. |
 | Whether a zone fits | At the edges of the rule, and against the sun's height at noon, for generated zones and longitudes. |
-| Reading the files and the dates, and finding mistakes | By examples, with damaged files, and with generated extra columns. |
+| Reading the files, the dates and the hours, and finding mistakes | By examples, with damaged files, and with generated extra columns. |
 | The times that are printed, and clock changes | By reading them back around every change in every zone, which also has to be in whole minutes. |
 | The longest run, and the time that was left out | Against a plain walk through the site's clock, on generated plans. |
 | The words on a card, including its list of unmeasured gaps | By examples that read finished cards. |
+| Each scene's date, each date's order and cameras, and why a scene is left out | Against a plain model that tries every minute and every order, on generated shoots. The limit of 10 is tested by examples. |
+| The running order as it's printed, saved and put on the cards | By examples that read all three. |
 | The bars and diagrams | By reading colors and positions back from the SVG, and the room that each marker and sign takes, for generated cameras and gaps. No test renders a page. |
 | Finished cards | test/cross_check.py compares their windows and each day's times with a separate calculation, at eight places around the world. |
