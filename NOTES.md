@@ -2,10 +2,10 @@
 
 ## Open questions about the spec
 
-1. Does the crew need its move overnight too? The ticket keeps sites the move apart "on one date",
-   and also says that the crew "always has its time to move". I took the first as defining the second.
-   So with `--hours 00:00-24:00`, one site can end at 24:00 and another start at 00:00. It only
-   matters if the move is longer than the night between two dates' hours.
+1. Should a scene that only `--round` keeps out have a reason of its own? Say that it needs all of a
+   window from 07:27 to 11:15. Starting at 07:30 would run past its light, so it's left out. The
+   ticket names no new reason, so it gets the one for a scene that fits no date even alone, `outside
+   the hours or permits`, though longer hours wouldn't help it.
 
 ## Rules that must always hold
 
@@ -24,6 +24,8 @@
 11. The crew is never booked twice at once, and on each date it always has its time to move.
 12. Every scene is booked once, or listed as left out because no date can take it beside its other
     scenes.
+13. With `--round`, every booking starts on a round time by its site's clocks.
+14. Without `--round`, or with `--round 1`, no start is put off to make it round.
 
 ## Other rules
 
@@ -63,5 +65,8 @@
   inside the hours or a permit both times. Prep, scenes and moves are in minutes that really pass.
 - Sites have the same clocks if they show the same time, whatever their zones are called.
 - A change of site counts as a move in choosing a date's order, even with `--move 0`.
+- With `--round`, dates, orders and cameras are judged by the rounded starts, so they can differ from
+  those without it. Rounding never takes a scene past its light, the hours or a permit.
+- A round time that the clocks show twice is round both times, and one that they skip isn't used.
 - running-order.csv is saved after the cards, in one piece, as UTF-8 with LF line ends. A run without
   `--hours` leaves an old one alone. A name that a spreadsheet would run as a formula gets a ' first.
