@@ -156,7 +156,7 @@ test "a card lists its own site's bookings with their calls, and its scenes that
   rows =
     "1,Yard,West,behind,60,30\n2,Lot,,shade,999,\n3,Yard,,behind,60,15\n<4>,Yard,,behind,60,999"
   shoot = shoot_of(sites.join(""), "2027-06-14", rows)
-  crew = running_order.Crew { hours: Hours { start: 7 * 60, end: 19 * 60 }, move: 60 }
+  crew = running_order.Crew { hours: Hours { start: 7 * 60, end: 19 * 60 }, move: 60, round: 1 }
   order = running_order.make(shoot.plans, shoot.scenes, crew)
 
   expect shoot.plans.map(plan => under("Running order", plan, order)) == [

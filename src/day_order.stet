@@ -44,7 +44,10 @@ pub fn book(candidates: [Candidate], day: Day, move: Minutes) -> List<Booking> {
   var left = copy candidates, bookings = List<Booking>()
   var progress = Progress { free: day.period.start }
   while not left.is_empty() {
-    invariant every candidate in left { candidates.has(candidate) }
+    invariant every candidate in left {
+      any given in candidates { identical(given, candidate) }
+    }
+
     invariant every booking in bookings { progress.has_finished(booking, move) }
     invariant every row: Size {
       bookings.count(booking => booking.row == row) + left.count(other => other.row == row)
@@ -71,14 +74,17 @@ pub fn book(candidates: [Candidate], day: Day, move: Minutes) -> List<Booking> {
 
 fn Progress.has_to_move(self, scene: Scene) -> Bool { @site is some(site) and site != scene.site }
 
-// Returns the earliest time for a scene to come next, from the first camera that serves then.
+// Returns the earliest round time for a scene to come next, from the first camera that serves then.
 fn Progress.earliest(self, next: Candidate, move: Minutes) -> Slot? {
   claim if result is some(found) { @allows(next, found, move) }
 
   call = if @has_to_move(next.scene) { @free + 1m * move } else { @free }
+
+  // Each slot starts on a round time too, so the later of the two is round.
+  ready = try next.round_times.first_from(call + 1m * next.scene.prep)
   var best: Slot? = none
   for slot in next.slots {
-    start = max(slot.period.start, call + 1m * next.scene.prep)
+    start = max(slot.period.start, ready)
     if (slot.period.end - start) / 1m < next.scene.minutes { continue }
     if best is some(other) and other.period.start <= start { continue }
     best = Slot {

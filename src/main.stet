@@ -39,7 +39,9 @@ Options is cli.Cli {
 }
 
 // Returns none if no running order is wanted.
-fn Options.crew(self) -> Crew? { Crew { hours: try @hours, move: @move else default_move } }
+fn Options.crew(self) -> Crew? {
+  Crew { hours: try @hours, move: @move else default_move, round: 1 }
+}
 
 // Each case holds the message for the user.
 type Failure = bad_input(Text) | bad_option(Text) | read_failed(Text) | write_failed(Text)

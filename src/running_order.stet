@@ -4,11 +4,12 @@ part proofs/running_order
 import ./day_order { Booking }
 import ./hours { Hours }
 import ./plan { Day, Plan }
+import ./round_times { Interval }
 import ./scenes { Minutes, Scene }
 import ./slots { Candidate }
 
-// When the crew works, and how long it needs between two sites.
-pub data Crew { hours: Hours, move: Minutes }
+// When the crew works, how long it needs between two sites, and which times it starts scenes on.
+pub data Crew { hours: Hours, move: Minutes, round: Interval }
 
 pub table Reason | label: Str {
   no_window      | "no window"
@@ -43,7 +44,7 @@ pub fn make(plans: [Plan], scenes: [Scene], crew: Crew) -> RunningOrder {
   if scenes.is_empty() { return RunningOrder { bookings: [], left_out: [] } }
 
   days = plans[plan.find(plans, scenes[0].site)].days
-  candidates = days.map(day => slots.on_day(plans, scenes, crew.hours, day))
+  candidates = days.map(day => slots.on_day(plans, scenes, crew.hours, crew.round, day))
   date_counts: List<Size> = List.filled_by(scenes.size, row => {
     candidates.count(on_day => not on_day[row].slots.is_empty())
   })

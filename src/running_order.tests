@@ -4,17 +4,17 @@ import ./samples { Shoot, ringed_site, shoot_of }
 import ./site { Site }
 import ./windows
 
-fn crew_of(hours_text: Str, move: Int) -> Crew {
-  Crew { hours: Hours.read(hours_text) else panic("those are hours"), move }
+fn crew_of(hours_text: Str, move: Int, round: Interval = 1) -> Crew {
+  Crew { hours: Hours.read(hours_text) else panic("those are hours"), move, round }
 }
 
 // It's in shade at every minute of December.
 fn pole(name: Str) -> Text { ringed_site(name, "-89, 0", "UTC", 60) }
 
 // Returns the day of the month for each scene, or the reason that it has none.
-fn outcomes(survey_text: Str, rows: Str) -> List<Text> {
+fn outcomes(survey_text: Str, rows: Str, round: Interval = 1) -> List<Text> {
   shoot = shoot_of(survey_text, "2027-12-01..2027-12-03", rows)
-  order = make(shoot.plans, shoot.scenes, crew_of("08:00-12:00", 30))
+  order = make(shoot.plans, shoot.scenes, crew_of("08:00-12:00", 30, round))
   var found = order.bookings.map(booking => (booking.row, Text("{booking.date.day}")))
   for left in order.left_out { found.push((left.row, left.reason.label)) }
   found.sorted().map(((_, outcome)) => outcome)
@@ -37,6 +37,12 @@ test "a scene that's left out has the first reason that applies" {
   expect outcomes(pole("A"), rows)
     == ["no window", "outside the hours or permits", "outside the hours or permits", "no window"]
   expect outcomes(pole("A"), "").is_empty()
+}
+
+test "a scene that can't start on a round time takes another date, or is left out" {
+  rows = "1,A,,shade,130,\n2,A,,shade,100,\n3,A,,shade,230,10"
+  expect outcomes(pole("A"), rows) == ["1", "1", "2"]
+  expect outcomes(pole("A"), rows, round: 60) == ["1", "2", "outside the hours or permits"]
 }
 
 // The rest is a slow model, written from the ticket. It looks at each minute, and tries each order.
@@ -65,6 +71,8 @@ fn plain_choices(shoot: Shoot, crew: Crew, row: Int, date: time.Date) -> List<Pl
     if open_for < scene.prep + scene.minutes { continue }
 
     start = end - 1m * scene.minutes
+    if own.site.zone.to_local(start).time.minute % crew.round != 0 { continue }
+
     for offer in own.offers.filter(offer => offer.shot.scene == scene.name) {
       if offer.windows.any(window => window.start <= start and end <= window.end) {
         call = start - 1m * scene.prep
@@ -147,6 +155,8 @@ table Setting   | position: Str | zone: Str             | dates: [Str; 3] {
   midnight_sun  | "78.2, 15.6"  | "Arctic/Longyearbyen" | ["2027-06-14", "2027-06-15", "2027-06-16"]
   repeated_hour | "-89, 0"      | "Europe/London"       | ["2027-10-30", "2027-10-31", "2027-11-01"]
   short_day     | "-85, 0"      | "America/Santiago"    | ["2027-09-04", "2027-09-05", "2027-11-06"]
+  half_hour     | "-89, 0"      | "Australia/Lord_Howe" | ["2027-10-03", "2027-10-04", "2027-12-01"]
+  odd_offset    | "27.7, 85.3"  | "Asia/Kathmandu"      | ["2027-03-10", "2027-03-11", "2027-03-13"]
 }
 
 type Few = Int where 0 <= it <= 2
@@ -165,6 +175,7 @@ fn check_with_model(
   rows: Rows,
   shift: (Step, Step),
   move: Step,
+  round: Interval,
 ) {
   var survey_text = "", list = ""
   for site in 0..3 {
@@ -181,7 +192,7 @@ fn check_with_model(
   }
 
   shoot = shoot_of(survey_text, setting.dates[..1 + rows.size % 3].join(","), list)
-  crew = Crew { hours: hours_of(shift.0, shift.1), move: 30 * move }
+  crew = Crew { hours: hours_of(shift.0, shift.1), move: 30 * move, round }
   order = make(shoot.plans, shoot.scenes, crew)
   bookings = order.bookings.map(booking => Plain {
     row: booking.row,
@@ -201,26 +212,29 @@ test "a running order agrees with a plain model of the rules" (
   rows: Rows,
   shift: (Step, Step),
   move: Step,
+  round: Interval,
 ) {
-  check_with_model(setting, permits, rows, shift, move)
+  check_with_model(setting, permits, rows, shift, move, each(1, round))
 }
 
 // Generated lists are mostly short, and their scenes seldom compete for a date.
 test "a busy running order agrees with the model too" {
+  rounds: List<Interval> = each([1], [5, 10, 15, 20, 30, 60])
   var rng = random.new(1)
-  for round in 0..120 {
+  for turn in 0..180 {
     permits: Permits =
       List.filled_by(2, _ => (rng.below(3), rng.below(3), rng.below(8), rng.below(8)))
-    rows: Rows = List.filled_by(5 + round % 3, _ => {
+    rows: Rows = List.filled_by(5 + turn / Setting.all.size % 3, _ => {
       (rng.below(3), rng.below(3), windows.Light.all[rng.below(3)], rng.below(8), rng.below(3))
     })
 
     check_with_model(
-      Setting.all[round % 4],
+      Setting.all[turn % Setting.all.size],
       permits,
       rows,
       (rng.below(8), rng.below(6)),
       rng.below(8),
+      rounds[rng.below(rounds.size)],
     )
   }
 }
@@ -239,7 +253,7 @@ test "a scene is left out only if no date can take it beside the scenes that it 
   }
 
   shoot = shoot_of(sites.join(""), "2027-06-14..2027-06-15", list)
-  crew = crew_of("07:00-18:00", 20 * move)
+  crew = crew_of("07:00-18:00", 20 * move, round: each(1, 30))
   order = make(shoot.plans, shoot.scenes, crew)
   for day in shoot.plans[0].days {
     choices = List.filled_by(crowd.size, row => plain_choices(shoot, crew, row, day.date))

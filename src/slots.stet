@@ -1,18 +1,26 @@
 // Finds when each scene could be shot on a date, if the crew had nothing else to do.
 import ./hours { Hours }
 import ./plan { Day, Offer, Plan }
+import ./round_times { Interval, RoundTimes }
 import ./scenes { Scene }
 import ./site { Camera, Site }
 import ./track { Period }
 
-// The scene can go anywhere in this period. Its prep may begin before the period does.
+// The scene can go anywhere in this period that starts on a round time, as the period itself does.
+// Its prep may begin before the period.
 pub data Slot { camera: Camera, period: Period }
 
 // A scene on one date. Its row counts from 0, and its slots are in the order of its cameras.
-pub data Candidate { row: Size, scene: read Scene, slots: List<Slot> }
+pub data Candidate { row: Size, scene: read Scene, slots: List<Slot>, round_times: RoundTimes }
 
 // Returns a candidate for each scene. One that doesn't fit on this day has no slots.
-pub fn on_day(plans: [Plan], scenes: [Scene], hours: Hours, day: Day) -> List<Candidate> {
+pub fn on_day(
+  plans: [Plan],
+  scenes: [Scene],
+  hours: Hours,
+  round: Interval,
+  day: Day,
+) -> List<Candidate> {
   claim result.size == scenes.size
   claim every row, candidate in result {
     candidate.row == row and candidate.scene == scenes[row] and candidate.is_true(plans, hours, day)
@@ -22,7 +30,9 @@ pub fn on_day(plans: [Plan], scenes: [Scene], hours: Hours, day: Day) -> List<Ca
   var candidates = List<Candidate>()
   for row, scene in scenes {
     at = plan.find(plans, scene.site)
-    candidates.push(Candidate { row, scene, slots: slots_for(plans[at], scene, day, open[at]) })
+    round_times = RoundTimes { zone: plans[at].site.zone, day: day.period, interval: round }
+    slots = slots_for(plans[at], scene, day, open[at], round_times)
+    candidates.push(Candidate { row, scene, slots, round_times })
   }
 
   candidates
@@ -55,7 +65,13 @@ fn open_periods(site: Site, hours: Hours, day: Day) -> List<Period> {
   periods
 }
 
-fn slots_for(plan: Plan, scene: Scene, day: Day, open: [Period]) -> List<Slot> {
+fn slots_for(
+  plan: Plan,
+  scene: Scene,
+  day: Day,
+  open: [Period],
+  round_times: RoundTimes,
+) -> List<Slot> {
   claim every slot in result { slot.is_found(plan, scene, open) }
 
   var slots = List<Slot>()
@@ -64,11 +80,9 @@ fn slots_for(plan: Plan, scene: Scene, day: Day, open: [Period]) -> List<Slot> {
 
     for window in plan.offer_for(scene.shot(camera)).windows_in(day) {
       for allowed in open {
-        period = Period {
-          start: max(window.start, allowed.start + 1m * scene.prep),
-          end: min(window.end, allowed.end),
-        }
-
+        ready = max(window.start, allowed.start + 1m * scene.prep)
+        start = round_times.first_from(ready) else continue
+        period = Period { start, end: min(window.end, allowed.end) }
         if period.minutes() >= scene.minutes { slots.push(Slot { camera, period }) }
       }
     }

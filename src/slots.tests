@@ -2,11 +2,11 @@ import ./samples { Shoot, ringed_site, shoot_of }
 import ./wording
 
 // Lists the first scene's slots on each date.
-fn listed(shoot: Shoot, hours_text: Str) -> List<Text> {
+fn listed(shoot: Shoot, hours_text: Str, round: Interval = 1) -> List<Text> {
   hours = Hours.read(hours_text) else panic("those are hours")
   zone = shoot.plans[0].site.zone
   shoot.plans[0].days.map(day => {
-    found = on_day(shoot.plans, shoot.scenes, hours, day)[0].slots
+    found = on_day(shoot.plans, shoot.scenes, hours, round, day)[0].slots
     times = found.map(slot => "{slot.camera.name} {wording.times(zone, day.period, slot.period)}")
     times.join(", ")
   })
@@ -30,6 +30,17 @@ test "a slot is the part of a window that leaves the scene and its prep inside t
   )
   shoot = shoot_of(yard(), "2027-06-14", "1,Yard,,behind,60,{prep}")
   expect listed(shoot, hours) == [expected]
+}
+
+test "a slot starts on a round time, and is lost if that leaves the scene too little" {
+  (minutes, prep, hours, expected) = each(
+    (225, 0, "00:00-24:00", "East 07:30–11:15"),
+    (226, 0, "00:00-24:00", ""),
+    (60, 20, "07:10-16:00", "East 07:30–11:15, West 15:00–16:00"),
+    (60, 21, "07:10-15:59", "East 07:45–11:15"),
+  )
+  shoot = shoot_of(yard(), "2027-06-14", "1,Yard,,behind,{minutes},{prep}")
+  expect listed(shoot, hours, round: 15) == [expected]
 }
 
 test "permits add together, and a site that has any is closed at other times" {
