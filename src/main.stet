@@ -10,6 +10,7 @@ import ./hours { Hours }
 import ./mistake { Mistake }
 import ./order_file
 import ./plan { Plan }
+import ./round_times { Interval }
 import ./running_order { Crew, RunningOrder }
 import ./scenes { Minutes, Scene }
 import ./site { Site }
@@ -24,9 +25,14 @@ data Options {
   out: cli.File,     // the folder for the cards, which is made if it's missing
   hours: Hours?,     // also make a running order for one crew, within hours such as 07:00-19:00
   move: Minutes?,    // the minutes that the crew needs between sites, 60 by default
-} where move is none or hours is not none, "--move needs --hours"
+  // start scenes on a multiple of 1 (the default), 5, 10, 15, 20, 30 or 60 minutes past the hour
+  round: Interval?,
+}
+  where move is none or hours is not none, "--move needs --hours",
+    round is none or hours is not none, "--round needs --hours"
 
 const default_move = 60
+const default_round = 1
 
 type Surveys = List<cli.File> where it.size > 0
 
@@ -35,12 +41,13 @@ Options is cli.Cli {
   scenes as "--scenes FILE",
   dates as "--dates DATES",
   hours as "--hours HH:MM-HH:MM",
-  move as "--move MINUTES"
+  move as "--move MINUTES",
+  round as "--round MINUTES"
 }
 
 // Returns none if no running order is wanted.
 fn Options.crew(self) -> Crew? {
-  Crew { hours: try @hours, move: @move else default_move, round: 1 }
+  Crew { hours: try @hours, move: @move else default_move, round: @round else default_round }
 }
 
 // Each case holds the message for the user.

@@ -468,6 +468,142 @@ test "the running order has its heading and its file even with no bookings" with
   })
 }
 
+test "--round moves the bookings everywhere, and --round 1 changes nothing" with scenarios {
+  rows = "1 Close-ups,Yard,West,shade,15,\n2 Letter,Yard,East,behind,50,10\n"
+    + "3 Arrival,Yard,West,behind,120,20\n"
+  stdout = """
+    Yard (yard.html)
+      1 Close-ups  West  shade for 15 min   2 windows, up to 2 h 21 min
+      2 Letter     East  behind for 50 min  1 window, up to 3 h 48 min
+      3 Arrival    West  behind for 2 h     1 window, up to 3 h 48 min
+
+    Running order (running-order.csv)
+      2027-06-14  06:30–06:45  1 Close-ups  Yard  West
+      2027-06-14  07:27–08:17  2 Letter     Yard  East
+      2027-06-14  14:47–16:47  3 Arrival    Yard  West
+
+    """
+  command = "2027-06-14 --hours 06:30-17:30"
+  with_tool(() => {
+    expect run_with_prep(yard(), rows, command) == CommandResult { stdout }
+    (plain_card, plain_order) = (card_called("yard"), saved_order())
+    expect run_with_prep(yard(), rows, "{command} --round 1") == CommandResult { stdout }
+    expect card_called("yard") == plain_card and saved_order() == plain_order
+
+    rounded = stdout.replace("07:27–08:17", "07:30–08:20").replace("14:47–16:47", "15:00–17:00")
+    expect run_with_prep(yard(), rows, "{command} --round 15") == CommandResult { stdout: rounded }
+    expect saved_order() == """
+      2027-06-14,06:30,06:30,06:45,1 Close-ups,Yard,West,shade,
+      2027-06-14,07:20,07:30,08:20,2 Letter,Yard,East,behind,
+      2027-06-14,14:40,15:00,17:00,3 Arrival,Yard,West,behind,
+
+      """
+
+    // The card's windows and sun times stay to the minute.
+    expect card_called("yard")
+      == plain_card
+        .replace("call 07:17, shoot <b>07:27–08:17", "call 07:20, shoot <b>07:30–08:20")
+        .replace("call 14:27, shoot <b>14:47–16:47", "call 14:40, shoot <b>15:00–17:00")
+    expect card_called("yard") != plain_card
+  })
+}
+
+test "only the start is rounded, and not the call or the end" with scenarios {
+  rows = "1,Yard,West,behind,47,\n2,Park,South,side,60,12\n"
+  stdout = """
+    Yard (yard.html)
+      1  West  behind for 47 min  1 window, up to 3 h 48 min
+
+    Park (park.html)
+      2  South  side for 1 h  2 windows, up to 5 h 40 min
+
+    Running order (running-order.csv)
+      2027-06-14  07:15–08:15  2  Park  South
+      2027-06-14  14:50–15:37  1  Yard  West
+
+    """
+  with_tool(() => {
+    expect run_with_prep(
+      yard() + park(),
+      rows,
+      "2027-06-14 --hours 07:00-19:00 --move 45 --round 5",
+    ) == CommandResult { stdout }
+    expect saved_order().starts_with("2027-06-14,07:03,07:15,08:15,2,")
+  })
+}
+
+test "a time is round by the site's clocks, and not by UTC" with scenarios {
+  cameras = "camera: East, 100\ncamera: West, 260\n"
+  square = ringed_site("Square", "27.7, 85.3", "Asia/Kathmandu", 15, cameras)
+  rows = "1 Market,Square,East,behind,45,15\n2 Farewell,Square,West,behind,30,\n"
+  stdout = """
+    Square (square.html)
+      1 Market    East  behind for 45 min  1 window, up to 3 h 11 min
+      2 Farewell  West  behind for 30 min  1 window, up to 3 h 11 min
+
+    Running order (running-order.csv)
+      2027-03-10  08:00–08:45  1 Market    Square  East
+      2027-03-10  14:00–14:30  2 Farewell  Square  West
+
+    """
+  with_tool(() => {
+    expect run_with_prep(square, rows, "2027-03-10 --hours 06:00-19:00 --round 30")
+      == CommandResult { stdout }
+  })
+}
+
+test "--round works with permits, blank cameras and scenes that are left out" with scenarios {
+  sites = yard() + park("permit: 2027-06-15, 13:10-18:00\n")
+  rows = "1,Yard,,behind,90,30\n2,Park,South,side,60,\n3,Yard,West,shade,240,\n"
+  stdout = """
+    Yard (yard.html)
+      1  East  behind for 1 h 30 min  2 windows, up to 3 h 48 min
+      1  West  behind for 1 h 30 min  2 windows, up to 3 h 48 min
+      3  West  shade for 4 h          no window: the light is certain for only 2 h 21 min
+
+    Park (park.html)
+      2  South  side for 1 h  4 windows, up to 5 h 40 min
+
+    Running order (running-order.csv)
+      2027-06-14  08:00–09:30  1  Yard  East
+      2027-06-15  15:00–16:00  2  Park  South
+
+    Left out
+      3  no window
+
+    """
+  with_tool(() => {
+    expect run_with_prep(sites, rows, "2027-06-14..2027-06-15 --hours 07:00-19:00 --round 60")
+      == CommandResult { stdout }
+  })
+}
+
+test "a scene is left out if a round start would take it past its light" with scenarios {
+  (round, expected) = each(
+    (1, "2027-06-14,07:27,07:27,11:15,1,Yard,East,behind,\n"),
+    (5, ",,,,1,Yard,,behind,outside the hours or permits\n"),
+  )
+  command = "2027-06-14 --hours 00:00-24:00 --round {round}"
+  with_tool(() => {
+    expect run_with_prep(yard(), "1,Yard,East,behind,228,", command).exit_code == 0
+    expect saved_order() == expected
+  })
+}
+
+test "--round takes only its seven values, and needs --hours" with scenarios {
+  with_tool(() => {
+    (more, message) = each(
+      ("--hours 06:30-17:30 --round {each(0, -15, 2, 45, 120)}", "1, 5, 10, 15, 20, 30 or 60"),
+      ("--hours 06:30-17:30 --round {each("7.5", "15m", "")}", "--round"),
+      ("--round {each(1, 15)}", "--round needs --hours"),
+    )
+    ran = run_with_prep(yard(), "1,Yard,West,shade,15,", "2027-06-14 {more}")
+    expect ran.exit_code == 2 and ran.stdout == ""
+    expect ran.stderr.contains("--round") and ran.stderr.contains(message)
+    expect read_file("cards/yard.html") is none and read_file("cards/running-order.csv") is none
+  })
+}
+
 test "bad hours, moves, permits and prep are refused, and nothing is written" with scenarios {
   with_tool(() => {
     (permit, prep, more, exit_code, message) = each(
