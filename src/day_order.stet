@@ -161,6 +161,7 @@ pub spec fn Booking.is_made_from(self, candidate: Candidate, day: Day) -> Bool {
     and @date == day.date
     and @day == day.period
     and @has_its_minutes()
+    and candidate.can_start_at(@period.start)
     and any slot in candidate.slots { slot.camera == @camera and slot.period.covers(@period) }
 }
 
@@ -174,6 +175,7 @@ spec fn Progress.allows(self, next: Candidate, found: Slot, move: Minutes) -> Bo
   needed = if @has_to_move(next.scene) { move } else { 0 }
   found.period.start.micros() >= @free.micros() + 60_000_000 * (needed + next.scene.prep)
     and found.period.end.micros() == found.period.start.micros() + 60_000_000 * next.scene.minutes
+    and next.can_start_at(found.period.start)
     and any slot in next.slots {
       slot.camera == found.camera and slot.period.covers(found.period)
     }

@@ -11,6 +11,11 @@ pub data RoundTimes { zone: read Zone, day: Period, interval: Interval }
 
 // Takes the start of a minute. Returns the first round time from then on, if the day has one left.
 pub fn RoundTimes.first_from(self, moment: Moment) -> Moment? {
+  claim if result is some(found) { found >= moment and @has(found) }
+
+  // Without --round, no start is put off.
+  claim if @interval == 1 and moment < @day.end { result == moment }
+
   var at = moment
   while at < @day.end {
     // The search for an order calls this millions of times, so the default reads no clock.
@@ -22,4 +27,11 @@ pub fn RoundTimes.first_from(self, moment: Moment) -> Moment? {
   }
 
   none
+}
+
+pub spec fn RoundTimes.has(self, moment: Moment) -> Bool { is_round(@zone, @interval, moment) }
+
+// Whether the zone's clocks show a multiple of the interval past the hour.
+pub spec fn is_round(zone: Zone, interval: Int, moment: Moment) -> Bool {
+  interval > 0 and zone.to_local(moment).time.minute % interval == 0
 }

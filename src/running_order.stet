@@ -29,6 +29,9 @@ pub fn make(plans: [Plan], scenes: [Scene], crew: Crew) -> RunningOrder {
   // permits.
   claim every booking in result.bookings { is_sound(booking, plans, scenes, crew.hours) }
 
+  // Every booking starts on a round time by its site's clocks.
+  claim every booking in result.bookings { starts_on_round_time(booking, plans, crew.round) }
+
   // The crew is never booked twice at once, and on each date it has its time to move.
   claim day_order.are_apart(result.bookings, crew.move)
 
@@ -67,6 +70,7 @@ pub fn make(plans: [Plan], scenes: [Scene], crew: Crew) -> RunningOrder {
     proof chosen_rows_are_there(candidates[at], chosen, at)
     booked = day_order.book(there, day, crew.move)
     proof day_is_sound(plans, scenes, crew.hours, day, candidates[at], booked)
+    proof day_is_rounded(plans, crew.round, day, candidates[at], booked)
     proof days_are_apart(days, at, bookings, booked, crew.move)
     bookings.append(booked)
   }
@@ -145,4 +149,12 @@ pub spec fn is_sound(booking: Booking, plans: [Plan], scenes: [Scene], hours: Ho
       plan.site.name == scenes[0].site
         and any day in plan.days { day.date == booking.date and day.period == booking.day }
     }
+}
+
+// Whether its site's clocks show a multiple of `round` minutes past the hour as the scene starts.
+pub spec fn starts_on_round_time(booking: Booking, plans: [Plan], round: Interval) -> Bool {
+  any plan in plans {
+    plan.site.name == booking.scene.site
+      and plan.site.zone.to_local(booking.period.start).time.minute % round == 0
+  }
 }

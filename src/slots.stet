@@ -26,6 +26,8 @@ pub fn on_day(
     candidate.row == row and candidate.scene == scenes[row] and candidate.is_true(plans, hours, day)
   }
 
+  claim every candidate in result { candidate.is_rounded(plans, round) }
+
   open = plans.map(plan => open_periods(plan.site, hours, day))
   var candidates = List<Candidate>()
   for row, scene in scenes {
@@ -73,6 +75,7 @@ fn slots_for(
   round_times: RoundTimes,
 ) -> List<Slot> {
   claim every slot in result { slot.is_found(plan, scene, open) }
+  claim every slot in result { round_times.has(slot.period.start) }
 
   var slots = List<Slot>()
   for camera in scene.cameras {
@@ -96,6 +99,20 @@ pub spec fn Candidate.is_true(self, plans: [Plan], hours: Hours, day: Day) -> Bo
   every slot in @slots {
     is_allowed(plans, hours, day.period, @scene, slot.camera, slot.period)
   }
+}
+
+// Whether it's one of the candidate's round times, or the start of one of its slots.
+pub spec fn Candidate.can_start_at(self, start: Moment) -> Bool {
+  @round_times.has(start) or any slot in @slots { slot.period.start == start }
+}
+
+// Whether its round times are those of its own site's clocks, and each slot starts on one.
+pub spec fn Candidate.is_rounded(self, plans: [Plan], round: Interval) -> Bool {
+  @round_times.interval == round
+    and any plan in plans {
+      plan.site.name == @scene.site and identical(plan.site.zone, @round_times.zone)
+    }
+    and every slot in @slots { @round_times.has(slot.period.start) }
 }
 
 // Whether this period has the scene's light, and its site is open for it and for its prep.

@@ -45,6 +45,21 @@ proof fn day_is_sound(
   }
 }
 
+proof fn day_is_rounded(
+  plans: [Plan],
+  round: Interval,
+  day: Day,
+  candidates: [Candidate],
+  booked: [Booking],
+) {
+  require every candidate in candidates { candidate.is_rounded(plans, round) }
+  require every booking in booked {
+    any candidate in candidates { booking.is_made_from(candidate, day) }
+  }
+
+  claim every booking in booked { starts_on_round_time(booking, plans, round) }
+}
+
 proof fn days_are_apart(
   days: [Day],
   at: Size,
