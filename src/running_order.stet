@@ -71,6 +71,8 @@ pub fn make(plans: [Plan], scenes: [Scene], crew: Crew) -> RunningOrder {
     booked = day_order.book(there, day, crew.move)
     proof day_is_sound(plans, scenes, crew.hours, day, candidates[at], booked)
     proof day_is_rounded(plans, crew.round, day, candidates[at], booked)
+
+    // Days follow one another, so bookings that are apart within each day are apart overall.
     proof days_are_apart(days, at, bookings, booked, crew.move)
     bookings.append(booked)
   }
