@@ -109,6 +109,13 @@ the second, which may be 24:00. `--move 45` gives the whole minutes needed betwe
 default, and needs `--hours`. `--hours` is a wrong option if two sites with scenes have different
 clocks at any time in the shooting dates.
 
+`--round 15` starts every scene on a round time, when the site's clocks show a multiple of 15 minutes
+past the hour. So 14:47 becomes 15:00, and 14:45 stays. It takes 1, 5, 10, 15, 20, 30 or 60, is 1 by
+default, and needs `--hours`. Only the start is rounded: the call is still exactly the prep before
+it, and the end is exactly the scene's minutes after it. The rules below all go by the rounded times,
+so a scene that no longer fits may get another camera or date, or be left out. The windows, the
+summary and each day's sun times stay to the minute.
+
 Each row of the scene list is booked at most once, for exactly its minutes, inside one of its
 windows. With its prep, it lies within one shooting date, the hours and its site's permits. Bookings
 never overlap, and on one date those at different sites are at least the move apart. Both rules count
@@ -120,8 +127,8 @@ the prep as part of the booking.
    other, and the earliest of each kind.
 3. Each date takes the order with the fewest moves, then the earliest finish, then the one whose first
    differing scene is higher in the list.
-4. In that order, each scene starts as early as it can. A blank camera becomes the survey's first that
-   serves at that time.
+4. In that order, each scene starts on the earliest round time that it can. A blank camera becomes the
+   survey's first that serves at that time.
 
 It has these limits:
 
@@ -130,7 +137,8 @@ It has these limits:
 - No time is kept for a move between one date's last scene and the next date's first.
 
 A scene is left out with `no window` if it has none, or else `outside the hours or permits` if it fits
-no date even alone, or else `no room`. The exit is still 0.
+no date even alone, or else `no room`. The second reason also covers a scene whose windows are all too
+short once its start is rounded. The exit is still 0.
 
 running-order.csv is saved beside the cards. `call` is when the prep begins, and the scenes that are
 left out come last, with the reason as the note. Each card also lists its own site's bookings and
@@ -157,14 +165,16 @@ and dates as they were read, it's proved of every plan that:
   sunlight that it was judged to have. This needs days to start on whole minutes, which is checked on
   every call.
 
-Given those plans, and the scenes, hours, move and permits as they were read, it's proved of every
-running order that:
+Given those plans, and the scenes, hours, move, rounding and permits as they were read, it's proved
+of every running order that:
 
 - Each booking has exactly its scene's prep and then its minutes. Those minutes are inside a window
   at its site for that light, facing the way of one of the scene's cameras.
 - With its prep, it's inside one shooting date, the hours and its site's permits, by what the site's
   clocks show as each minute begins. The dates begin and end by the clocks of the first scene's site.
   That the other sites' clocks agree is checked first, and that check is only tested.
+- Each booking starts on a round time by its own site's clocks. That it's the earliest one that the
+  scene could have is only tested.
 - Bookings are in time order and never overlap, prep included. On one date, any two at different
   sites are at least the move apart.
 - Every scene is either booked once or listed once as left out. That a scene is left out only when no
@@ -186,7 +196,8 @@ The rest is only tested:
 | The times that are printed, and clock changes | By reading them back around every change in every zone, which also has to be in whole minutes. |
 | The longest run, and the time that was left out | Against a plain walk through the site's clock, on generated plans. |
 | The words on a card, including its list of unmeasured gaps | By examples that read finished cards. |
-| Each scene's date, each date's order and cameras, and why a scene is left out | Against a plain model that tries every minute and every order, on generated shoots. The limit of 10 is tested by examples. |
+| Finding the next round time | Against a walk through the minutes, around every clock change in every zone. |
+| Each scene's date and start, each date's order and cameras, and why a scene is left out | Against a plain model that tries every minute and every order, on generated shoots, with and without rounding. The limit of 10 is tested by examples. |
 | The running order as it's printed, saved and put on the cards | By examples that read all three. |
 | The bars and diagrams | By reading colors and positions back from the SVG, and the room that each marker and sign takes, for generated cameras and gaps. No test renders a page. |
 | Finished cards | test/cross_check.py compares their windows and each day's times with a separate calculation, at eight places around the world. |

@@ -31,3 +31,8 @@ write_survey "permit: 2027-05-01..2027-05-11, 00:00-24:00"
 run --hours 08:00-17:59 --move 0
 [ "$(grep -c '^2027' cards/running-order.csv)" = 99 ]
 [ "$(grep -c 'no room$' cards/running-order.csv)" = 101 ]
+
+# The same with rounding, where the search also reads the clocks. The first call is at 08:05.
+run --hours 08:00-18:04 --move 0 --round 15
+[ "$(grep -c '^2027' cards/running-order.csv)" = 99 ]
+[ "$(grep -cE '^2027[^,]*,[^,]*,..:(00|15|30|45),' cards/running-order.csv)" = 99 ]
