@@ -146,53 +146,56 @@ left-out scenes, above the windows. 200 scenes at 30 sites over 60 dates take a 
 
 ## What's proved, and what's tested
 
-The program makes a plan for each site, and prints the card from it. Each minute is judged by the
-patch of sky that the sun's whole disc crosses in it. Given those patches, and the readings, scenes
-and dates as they were read, it's proved of every plan that:
+The proofs cover the windows and bookings that the program works out. Reading your files, finding
+the sun, and printing and drawing the answers are only tested. No proof rules out a crash.
 
-- Every minute of a window has the light in the table above, and no window is too short.
-- The sun is never direct while any part of it is behind a recorded point of the skyline, in a window
-  or in a day's times. It's only direct above the top of each pair of readings that it's between, and
-  a top is never below either reading. That a top clears the straight edge is only tested.
+Each minute is judged by the patch of sky that the sun's whole disc crosses in it. Given those
+patches, and the readings, dates and each scene's request as they were read, it's proved that:
+
+- Every minute of a window has the light that was asked for, and no window is too short.
+- The sun never counts as direct while any part of it is behind a recorded point of the skyline, in a
+  window or in a day's times. It's only direct above the top of the readings that it's between, and a
+  top is never below either reading. That a top is the height of the straight edge is only tested.
 - No window, in sun or in shade, relies on a direction that wasn't measured. Once the sun is up, a
-  minute in which any part of it is in such a direction is judged unknown.
-- Every long enough run of minutes that have the light is offered, in one piece, for each of the
-  site's scenes. A minute has the light if the whole patch is up and where the table says, and all the
-  readings that it's between are joined, with their tops below it for sun, or both above it for shade.
-- A scene's windows are in order, never overlap, and lie within the shooting dates. A date lasts from
-  when the site's clocks first reach it until they first reach a later one.
-- The plan's days are exactly the shooting dates. A day has each of its minutes once, with the
-  sunlight that it was judged to have. This needs days to start on whole minutes, which is checked on
-  every call.
+  minute in which any part of it is in such a direction is unknown.
+- If the light is certain for long enough on the shooting dates, all of that time is offered, as one
+  window. It's certain when the whole patch is up, in the right place for that light and between
+  joined readings. For sun it has to be above their top, and for shade below them both.
+- A scene's windows from one camera are in order, never overlap, and lie within the shooting dates. A
+  date lasts from when the site's clocks first reach it until they first reach a later one.
+- The days for a card are exactly the shooting dates, and each has all of its minutes once, with their
+  sunlight. This needs days to start on whole minutes, which is checked on every call.
 
-Given those plans, and the scenes, hours, move, rounding and permits as they were read, it's proved
-of every running order that:
+Given those windows, and the scenes, options and permits as they were read, it's proved of the running
+order that:
 
 - Each booking has exactly its scene's prep and then its minutes. Those minutes are inside a window
-  at its site for that light, facing the way of one of the scene's cameras.
-- With its prep, it's inside one shooting date, the hours and its site's permits, by what the site's
-  clocks show as each minute begins. The dates begin and end by the clocks of the first scene's site.
-  That the other sites' clocks agree is checked first, and that check is only tested.
-- Each booking starts on a round time by its own site's clocks. That it's the earliest one that the
-  scene could have is only tested.
+  for the scene's site and light, from one of its cameras.
+- Each booking, with its prep, is inside one shooting date, the hours and its site's permits. Dates go
+  by the clocks at the first scene's site.
+- Each booking starts on a round time by its own site's clocks.
 - Bookings are in time order and never overlap, prep included. On one date, any two at different
   sites are at least the move apart.
-- Every scene is either booked once or listed once as left out. That a scene is left out only when no
-  date can take it is only tested.
+- Every scene is either booked once or listed once as left out.
 
-It's also proved that no file is saved until the surveys and the scene list have been accepted and
-every site's zone has been found to fit, and that the program never removes a file. The sum that says
-whether a zone fits is only tested, and so is noticing that a file would replace an input. No proof
-rules out a crash.
+The choices are only tested: that each scene gets the date, place in the order, camera and earliest
+start that the rules give, and that it's left out only when no date can take it.
 
-The rest is only tested:
+It's also proved that no file is saved until the surveys and the scene list have been accepted, and
+every site has passed the check of its zone. The program never removes a file, but it does replace one
+in `--out` that has the name of a card or the running order. That this is never one of your inputs is
+only tested.
+
+This is how the rest is tested:
 
 | What | How |
 |-|-|
 | Where the sun is, and its patch | Against published values, and the patch's size at every height. |
 | The top between two readings | Against a search along the edge, and with the sun behind generated beams in space. |
 | Whether a zone fits | At the edges of the rule, and against the sun's height at noon, for generated zones and longitudes. |
+| Whether the sites have the same clocks | By examples. |
 | Reading the files, the dates and the hours, and finding mistakes | By examples, with damaged files, and with generated extra columns. |
+| Making a request for each of a scene's cameras | By examples. |
 | The times that are printed, and clock changes | By reading them back around every change in every zone, which also has to be in whole minutes. |
 | The longest run, and the time that was left out | Against a plain walk through the site's clock, on generated plans. |
 | The words on a card, including its list of unmeasured gaps | By examples that read finished cards. |
