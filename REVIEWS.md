@@ -65,3 +65,79 @@ These limits also did harm when I tried them, but the owner has already accepted
   the last had `no room`, though one of each length fits on each date.
 - An eleventh five-minute scene had `no room` on a date with hours to spare.
 - No move is kept overnight, so one site's scene ended at 24:00 and another's began at 00:00.
+
+## 9 January 2027, again, at 13dc951
+
+Three small bugs turned up. Only the first gives a wrong window, and it takes an unusual line break.
+Nothing panicked and no input was changed. The code is as it was above, so that bug still stands too.
+
+### What I tried
+
+- Both diagrams and the bars, rendered with librsvg for eight sites from Svalbard to Sydney. There was
+  still no browser, so I didn't see a whole page or a printed one.
+- 600 random shoots of up to 35 scenes, in nine zones. Without `--round`, and with `--round 1`, the
+  output matched the build from before that ticket (0b80198). Shuffling or repeating readings, permits
+  and dates, reordering sites, and giving bearings through a declination changed no answer. The
+  terminal, the CSV and the cards agreed on all 3,532 bookings.
+- Other line ends, byte-order marks, invisible characters, stray quotes and the line numbers in
+  mistakes. Odd zone names, and about 30 forms of `--out`, some reaching an input by `..` or a link.
+- Size in other directions: many scenes and cameras at one site, 3,600 readings at each of 30 sites
+  (8 s), skylines full of narrow posts (19 s), and every date of the century (20 s and 2 GB).
+
+### Bug 1: a comment can swallow the next reading, so a window runs behind a recorded tower
+
+With `--dates 2027-06-14`, the scene `a,S,c,behind,180` and this survey, whose comment ends in U+2028
+(Unicode's line separator, which some editors show as a plain new line) or in a lone CR:
+
+    printf 'site: S\nposition: 51.5, -0.1\ntime zone: Europe/London\ncamera: c, 270
+    skyline: 230, 2\nskyline: 270, 2\nskyline: 310, 2
+    # The tower\342\200\250skyline: 260, 80\n' > survey.txt
+
+- **The right answer:** the window 17:44–20:52, as with an LF there, or else a mistake on that line.
+  SPEC.md says that the sun never counts as direct while it's behind the recorded skyline. A lone CR
+  in the scene list is refused.
+- **What it did:** it dropped the tower's reading, offered 15:01–20:52 and exited with 0.
+
+It takes mixed line ends, as from pasted text. A survey with only CRs was refused.
+
+### Bug 2: the sun's hours can cover an "unknown" sign
+
+With `--dates 2027-04-15`, a scene list with just its header, and this survey:
+
+    site: S
+    position: 51.5, -0.1
+    time zone: Europe/London
+    skyline: 120, 5
+    skyline: 150, 5
+    skyline: 210, 5
+    skyline: 240, 5
+
+- **The right answer:** the gap from 150° to 210° has a sign that can be read. NOTES.md leaves only a
+  gap under 30° to its color, and the owner asked for hidden marks to be mended in 3b9e44e.
+- **What it did:** on both diagrams, the circle for 13:00 sits on the sign and the sun's path strikes
+  it through, so it reads `un(13)wn`. On the round one, 12 and 14 cover its ends too.
+
+The gap's color and the caption are right. Signs were also partly covered in Havana and Singapore, and
+neighboring 30° gaps' signs overlap each other on the round diagram.
+
+### Bug 3: a year can take far more memory than README.md says
+
+With example/london.txt, `--dates 2027-01-01..2027-12-31`, no `--hours`, and 100 rows such as
+`1,Mill Yard,,side,30`:
+
+- **The right answer:** about 20 MB, which README.md gives for each year of consecutive dates, or a
+  README.md that says what else counts.
+- **What it did:** it took 250 MB, and wrote a card of 85 MB. One such row took 22 MB. 200 scenes at a
+  site with 8 cameras took 1.7 GB, for a card of 586 MB.
+
+### For the owner to decide
+
+Both of these exit with 0, and break no rule in README.md or NOTES.md.
+
+1. **A slip in the latitude passes, and README.md's list of slips doesn't say so.** On 14 and 15 June,
+   the example's "Mara arrives" is booked at 14:49. With Mill Yard's two coordinates swapped, it was
+   booked at 11:16, as the zone still fits. With a minus sign on its latitude, "Close-ups" was booked
+   for two hours of shade in a southern winter.
+2. **A renamed site's old card keeps its old bookings.** After Mill Yard became Old Mill Yard and the
+   hours changed, the folder had both cards, with one scene at 09:13 on one and 14:45 on the other. A
+   card doesn't say when it was made.
