@@ -699,3 +699,35 @@ test "names can't add cells or formulas to the running order, or control codes" 
       == [(9, "4, \"the row\""), (9, "'=1+1\u{1b}[2J"), (9, "'@\u{1b}")]
   })
 }
+
+// Runs the command on one survey and a whole scene list.
+fn run_on_files(survey_text: Str, list: Str, dates_and_more: Str) -> CommandResult {
+  write_file("survey.txt", survey_text)
+  write_file("scenes.csv", list)
+  run_command("survey.txt --scenes scenes.csv --out cards --dates {dates_and_more}")
+}
+
+// Takes the line break that comes before the tower's reading.
+fn tower(line_break: Str) -> Text {
+  "site: S\nposition: 51.5, -0.1\ntime zone: Europe/London\ncamera: c, 270\n"
+    + "skyline: 230, 2\nskyline: 270, 2\nskyline: 310, 2\n# The tower{line_break}skyline: 260, 80\n"
+}
+
+const unusual_break = "this line has an unusual line break (type it again, with plain new lines)"
+
+test "a comment with an unusual line break doesn't swallow the next reading" with scenarios {
+  with_tool(() => {
+    expect run_on(tower(each("\u{2028}", "\r")), "a,S,c,behind,180", "2027-06-14")
+      == refusal(1, "survey.txt:8: {unusual_break}")
+    expect read_file("cards/s.html") is none
+  })
+}
+
+test "a header with an unusual line break doesn't swallow the scenes" with scenarios {
+  with_tool(() => {
+    list = "scene,site,camera,light,minutes,notes\u{2028}a,S,c,behind,180,wet\u{2028}"
+    expect run_on_files(tower("\n"), list, "2027-06-14")
+      == refusal(1, "scenes.csv:1: {unusual_break}")
+    expect read_file("cards/s.html") is none
+  })
+}
