@@ -13,6 +13,18 @@ pub const wall = "position: 0, 0\ntime zone: UTC\nskyline: 70, 30\nskyline: 110,
 pub const equinox = "2027-03-20"
 pub const first_date = time.Date { year: 2027, month: 3, day: 20 }
 
+// Everything that an editor may show as a new line.
+pub table LineEnd     | chars: Str | is_usual: Bool {
+  lf                  | "\n"       | true
+  crlf                | "\r\n"     | true
+  cr                  | "\r"       | false
+  vertical_tab        | "\u{b}"    | false
+  form_feed           | "\u{c}"    | false
+  next_line           | "\u{85}"   | false
+  line_separator      | "\u{2028}" | false
+  paragraph_separator | "\u{2029}" | false
+}
+
 // Takes the lines of a survey for a site called S, and the rows of a scene list.
 pub fn plan_of(lines: Str, dates: Str = equinox, rows: Str = "") -> Plan {
   shooting = Dates.read(dates) else panic("those are dates")

@@ -1,4 +1,4 @@
-import ./samples { first_date }
+import ./samples { LineEnd, first_date }
 import ./survey
 
 const header = "scene,site,camera,light,minutes\n"
@@ -149,4 +149,20 @@ test "bad prep is a mistake only when prep is wanted" {
   )
   expect complaint(text, wants_prep: true).first_bytes(expected.size) == expected
   expect complaint(text) == "accepted"
+}
+
+type LineEnds = List<LineEnd> where 1 <= it.size <= 4
+
+test "however its lines end, a list keeps every scene or is refused" (ends: LineEnds) {
+  (heading, row) = each(
+    ("scene,site,camera,light,minutes,notes", "1,Mill Yard,Door,side,5,wet"),
+    ("notes,scene,site,camera,light,minutes,cast", ",1,Mill Yard,Door,side,5,"),
+  )
+  text = heading + ends.map(end => Text(end.chars)).join(row)
+  found = read(text, sites()) catch _ {
+    expect not ends.all(end => end.is_usual)
+    return
+  }
+
+  expect found.size == ends.size - 1
 }

@@ -1,4 +1,4 @@
-import ./samples { first_date }
+import ./samples { LineEnd, first_date }
 
 const yard = "site: Yard\nposition: 51.5, -0.12\ntime zone: Europe/London\n"
 
@@ -92,4 +92,40 @@ test "a damaged survey is read or refused, and never crashes" (position: u8, dam
     + "permit: 2027-06-14..2027-06-18, 09:00-17:00\n"
   at = Int(position) % whole.size
   _ = complaint("{whole[..at]}{damage}{whole[at + 1..]}")
+}
+
+type Written = blank | comment | reading | camera
+type Lines = List<(Written, LineEnd)> where it.size <= 6
+
+test "however its lines end, a survey keeps all that it shows, or a joined line is refused" (
+  lines: Lines,
+) {
+  var text = Text(yard), number = 4, is_taken = false, joined: Int? = none
+  for index, (written, end) in lines {
+    text.add(match written {
+      :blank => " "
+      :comment => "# A note"
+      :reading => "skyline: {index}, 5"
+      :camera => "camera: C{index}, 5"
+    })
+
+    text.add(end.chars)
+    if written != :blank {
+      if is_taken and joined is none { joined = number }
+      is_taken = true
+    }
+
+    if end.is_usual {
+      number += 1
+      is_taken = false
+    }
+  }
+
+  if joined is some(line) {
+    expect complaint(text).starts_with("{line}: this line has an unusual line break")
+  } else {
+    site = read(text, first_date)[0].1
+    expect site.skyline.readings.size == lines.count(line => line.0 == :reading)
+    expect site.cameras.size == lines.count(line => line.0 == :camera)
+  }
 }
