@@ -47,6 +47,11 @@ from north. Measure the skyline from where the actors will stand.
 | `max gap` | Optional. Neighboring readings that are farther apart than this aren't joined. It's 45 by default. |
 | `permit` | Optional. One date or range, and hours, as in `2027-06-14..2027-06-18, 09:00-17:00`. Repeat it to add more. A site with none is always open. Permits limit bookings, and never change windows. |
 
+Lines end in LF or CRLF. Pasted text can have other characters that look like a new line: a lone CR,
+a vertical tab, a form feed, U+0085, U+2028 or U+2029. One of those between a line's first and last
+visible characters is a mistake, even in a comment. Only those six are looked for, so a reading that's
+on a comment's line for any other reason, such as an editor's wrapping, is still part of the comment.
+
 A zone's offset from UTC, at 12:00 UTC on the earliest shooting date, is compared with the longitude,
 at 15° an hour, the shorter way around a 24-hour clock. More than 4 hours apart is a mistake. Sites
 south of 60° S aren't checked, since Antarctic camps keep distant zones. Smaller slips pass, such as

@@ -1,6 +1,7 @@
 // Reads the scene list, which is a CSV file, and matches each scene to a site's cameras.
 import csv
 import unicode
+import ./line_breaks
 import ./mistake { Mistake }
 import ./site { Camera, Site, is_same_name }
 import ./windows { Length, Light, Request }
@@ -44,6 +45,8 @@ pub fn read(text: Str, sites: [Site], wants_prep: Bool = false) -> List<Scene> {
 fn read_rows(text: Str, sites: [Site], wants_prep: Bool) -> List<Scene> {
   var reader = csv.reader(text, separator_of(text))
   header = read_header(edit reader)
+  if has_swallowed_a_row(reader.row) { fail line_breaks.mistake_on(reader.line) }
+
   has_prep = wants_prep and has_column(header, "prep", reader.line)
   var scenes = List<Scene>()
   while next_row(edit reader) {
@@ -87,6 +90,16 @@ fn read_header(edit reader: csv.Reader) -> List<Text> {
   }
 
   names
+}
+
+// Two rows that are joined have too many cells, but a header would take a row's for more columns.
+// The break then has all of the needed columns before it, and at least as many cells after it.
+fn has_swallowed_a_row(headings: [Text]) -> Bool {
+  for at in columns.size..headings.size.ceil_div(2) {
+    if headings[at].chars.any(line_breaks.is_unusual) { return true }
+  }
+
+  false
 }
 
 fn has_column(header: [Text], column: Str, line: Int) -> Bool {

@@ -166,3 +166,11 @@ test "however its lines end, a list keeps every scene or is refused" (ends: Line
 
   expect found.size == ends.size - 1
 }
+
+test "an unusual line break that joins no rows is ignored with its column" {
+  text = each(
+    "scene,site,camera,light,minutes,a\u{b}b,c\n1,Mill Yard,Door,side,5,wet\u{2028}street,",
+    "a\u{b}b,scene,site,camera,light,minutes\n,1,Mill Yard,Door,side,5",
+  )
+  expect read_shots(text) == [shot("1", "Door", :side, 10_00, 5)]
+}

@@ -6,6 +6,7 @@ import zone { Zone }
 import ./angles { Bearing, degree }
 import ./dates { read_range }
 import ./hours { Hours, Permit }
+import ./line_breaks
 import ./mistake { Mistake }
 import ./site { Camera, Site, is_same_name, max_hours_from_sun }
 import ./skyline { Reading, Skyline }
@@ -38,6 +39,8 @@ pub fn read(text: Str, first_date: Date) -> List<(Int, Site)> {
 
   var sections = List<Section>()
   for index, line in text.trim_prefix("\u{feff}").lines() {
+    if line_breaks.is_split(line) { fail line_breaks.mistake_on(index + 1) }
+
     content = unicode.trim(line)
     if content.is_empty() or content.starts_with("#") { continue }
 
