@@ -731,3 +731,44 @@ test "a header with an unusual line break doesn't swallow the scenes" with scena
     expect read_file("cards/s.html") is none
   })
 }
+
+const ditto_mark = "a cell has a ditto mark (write the words out)"
+
+test "ditto marks are a mistake, and don't lose a scene or change one" with scenarios {
+  (list, more) = each(
+    (
+      "scene,site,camera,light,minutes,notes\n1,Yard,West,behind,60,wet street\n"
+        + "2,Yard,West,behind,30,\"\n3,Yard,West,behind,30,\"\n4,Yard,West,behind,30,dry\n",
+      "--hours 07:00-19:00",
+    ),
+    (
+      "scene;notes;site;camera;light;minutes\n1;wet street;Yard;West;behind;60\n"
+        + "2;\";Yard;West;behind;30\n3;\";Yard;West;shade;20\n",
+      "",
+    ),
+  )
+  with_tool(() => {
+    expect run_on_files(yard(), list, "2027-06-14 {more}")
+      == refusal(1, "scenes.csv:3: {ditto_mark}")
+    expect read_file("cards/yard.html") is none and read_file("cards/running-order.csv") is none
+  })
+}
+
+test "a note of several lines, or one with a quote in it, is just a note" with scenarios {
+  list = "scene,site,camera,light,minutes,prep,prep notes\n"
+    + "1,S,c,behind,60,45,\"Wet the street,\nthen lay track\"\n2,S,c,behind,60,45,\"12\"\" track\"\n"
+  stdout = """
+    S (s.html)
+      1  c  behind for 1 h  1 window, up to 3 h 8 min
+      2  c  behind for 1 h  1 window, up to 3 h 8 min
+
+    Running order (running-order.csv)
+      2027-06-14  17:44–18:44  1  S  c
+      2027-06-14  19:29–20:29  2  S  c
+
+    """
+  with_tool(() => {
+    expect run_on_files(tower("\n").replace("\n", "\r\n"), list, "2027-06-14 --hours 07:00-21:00")
+      == CommandResult { stdout }
+  })
+}
