@@ -174,3 +174,53 @@ test "an unusual line break that joins no rows is ignored with its column" {
   )
   expect read_shots(text) == [shot("1", "Door", :side, 10_00, 5)]
 }
+
+// A cell as it's typed, where , stands for the list's separator.
+table Note      | typed: Str           | is_ditto: Bool {
+  empty         | ""                   | false
+  plain         | "wet"                | false
+  quoted_empty  | "\"\""               | false
+  quoted_spaces | "\" , \""            | false
+  inches        | "\"12\"\",\ntrack\"" | false
+  quote_first   | "\"\"\"\nsaid\""     | false
+  two_lines     | "\"wet,\n\""         | false
+  ditto         | "\""                 | true
+  spaced_ditto  | "\"  "               | true
+}
+
+type Words = Note where not it.is_ditto
+type Notes = List<(Words, Note)> where 1 <= it.size <= 5
+type Column = Int where 1 <= it <= 6
+
+test "whatever its notes, a list keeps every scene, or its first ditto mark is refused" (
+  notes: Notes,
+  column: Column,
+  has_last_line_end: Bool,
+) {
+  (separator, line_end) = (each(",", ";", "\t", "|"), each("\n", "\r\n"))
+  var text = "", first_ditto: Int? = none
+  for row, (words, note) in notes {
+    if row > 0 { text.add("\n") }
+    if note.is_ditto and first_ditto is none {
+      first_ditto = 1 + text.count("\n") + words.typed.count("\n")
+    }
+
+    var cells: List<Text> = if row == 0 {
+      [words.typed, "scene", "site", "camera", "light", "minutes"]
+    } else {
+      [words.typed, "{row}", "Mill Yard", "Door", "side", "{row}"]
+    }
+
+    cells.insert(column, note.typed)
+    text.add(cells.join(","))
+  }
+
+  if has_last_line_end { text.add("\n") }
+  text = text.replace(",", separator).replace("\n", line_end)
+  if first_ditto is some(line) {
+    expect complaint(text) == "{line}: a cell has a ditto mark (write the words out)"
+  } else {
+    expect read_shots(text)
+      == List.filled_by(notes.size - 1, at => shot("{at + 1}", "Door", :side, 10_00, at + 1))
+  }
+}
