@@ -26,7 +26,7 @@
     scenes.
 13. With `--round`, every booking starts on a round time by its site's clocks.
 14. Without `--round`, or with `--round 1`, no start is put off to make it round.
-15. An unusual line break never hides a reading or a scene from me.
+15. An unusual line break or a ditto mark never hides a reading or a scene from me.
 
 ## Other rules
 
@@ -63,6 +63,8 @@
 - In a survey, white space, control codes and zero-width characters don't count as visible.
 - A scene list's header is a mistake if it has an unusual line break past its fifth column, with
   enough cells after it to be a row. Other such breaks in a cell are part of that cell.
+- After a ditto mark, a no-break space is a space but a tab isn't, and an unusual line break ends the
+  line. A quote that's never closed counts as running past its line, even the last one.
 - Two rows with the same name are two scenes. With `--hours`, two `prep` columns are a mistake.
 - A bad permit is a mistake even without `--hours`. A permit's dates can be in any year.
 - A permit goes by the date and the time that the site's clocks show. A time that they show twice is

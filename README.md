@@ -84,6 +84,12 @@ to try each one at the site.
     scene,site,camera,light,minutes
     4 Mara arrives,Mill Yard,Gate,behind,90
 
+A ditto mark (`"`) is a mistake in any column, since CSV would join the rows from there to the next
+quote. So write the words out. A cell's opening quote counts as one if the cell runs past that line's
+end, and only spaces, or nothing, lie between the quote and the next separator or the line's end. Any
+other quoted cell may have several lines. So a stray quote with words after it, as in `" again`, isn't
+caught, and still hides rows if a later cell ends in a quote.
+
 | Light | Meaning |
 |-|-|
 | `behind` | Direct sun behind the subject, within 45° of where the camera faces, and at most 60° up. |

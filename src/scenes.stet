@@ -1,6 +1,7 @@
 // Reads the scene list, which is a CSV file, and matches each scene to a site's cameras.
 import csv
 import unicode
+import ./ditto
 import ./line_breaks
 import ./mistake { Mistake }
 import ./site { Camera, Site, is_same_name }
@@ -37,13 +38,23 @@ data Row { line: Int, header: [Text], cells: [Text] }
 
 // Returns the scenes in the list's order. Unless it's wanted, `prep` is like any other column.
 pub fn read(text: Str, sites: [Site], wants_prep: Bool = false) -> List<Scene> {
-  read_rows(text, sites, wants_prep) catch csv.ParseError(e) {
+  separator = separator_of(text)
+
+  // Reading stops at a ditto mark, with its quote open, so a mistake above it still comes first.
+  ditto_at = ditto.find(text, separator)
+  readable = if ditto_at is some(at) { text[..at + 1] } else { text }
+  read_rows(readable, separator, sites, wants_prep) catch csv.ParseError(e) {
+    if ditto_at is not none and e.kind == :unclosed_quote {
+      message = "a cell has a ditto mark (write the words out)"
+      fail Mistake { line: readable.count("\n") + 1, message }
+    }
+
     fail Mistake { line: e.line, message: "{e.kind.message()}" }
   }
 }
 
-fn read_rows(text: Str, sites: [Site], wants_prep: Bool) -> List<Scene> {
-  var reader = csv.reader(text, separator_of(text))
+fn read_rows(text: Str, separator: csv.Separator, sites: [Site], wants_prep: Bool) -> List<Scene> {
+  var reader = csv.reader(text, separator)
   header = read_header(edit reader)
   if has_swallowed_a_row(reader.row) { fail line_breaks.mistake_on(reader.line) }
 
@@ -66,12 +77,20 @@ fn read_rows(text: Str, sites: [Site], wants_prep: Bool) -> List<Scene> {
 // It's the one that gives a header. If none does, a guess decides which mistake is reported.
 fn separator_of(text: Str) -> csv.Separator {
   for separator in separators {
-    var reader = csv.reader(text, separator)
-    _ = read_header(edit reader) catch _ { continue }
-    return separator
+    if has_header(text, separator) { return separator }
+
+    // A ditto mark in the header hides the columns after it.
+    at = ditto.find(text, separator) else continue
+    if has_header("{text[..at]}{text[at + 1..]}", separator) { return separator }
   }
 
   csv.guess_separator(text)
+}
+
+fn has_header(text: Str, separator: csv.Separator) -> Bool {
+  var reader = csv.reader(text, separator)
+  _ = read_header(edit reader) catch _ { return false }
+  true
 }
 
 // Returns each column's name. The ones that are ignored can be called anything.

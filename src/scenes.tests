@@ -224,3 +224,22 @@ test "whatever its notes, a list keeps every scene, or its first ditto mark is r
       == List.filled_by(notes.size - 1, at => shot("{at + 1}", "Door", :side, 10_00, at + 1))
   }
 }
+
+test "a ditto mark is refused in any column, unless there's a mistake above it" {
+  (text, expected) = each<(Text, Str)>(
+    (header + "1,Mill Yard,,side,5\n2,\",,side,5\n3,\",,side,5\n", "3: a cell has a ditto mark"),
+    (header + "\",Mill Yard,,side,5\n\"2\",Mill Yard,,side,5\n", "2: a cell has a ditto mark"),
+    (
+      header + "1,Mill Yard,,side,\"\u{a0}\u{2028}2,Mill Yard,,side,\"",
+      "2: a cell has a ditto mark",
+    ),
+    (header + "1,\" ,,side,\"\"\n2,\",,side,5", "2: a cell has a ditto mark"),
+    (
+      "\u{feff}\";scene;site;camera;light;minutes\na;1;Mill Yard;;side;5",
+      "1: a cell has a ditto mark",
+    ),
+    (header + "1,Mill,,side,5\n2,\",,side,5\n3,\",,side,5\n", "2: no survey has a site"),
+    (header + "\";\n1\",Mill Yard,,side,5", "accepted"),
+  )
+  expect complaint(text).first_bytes(expected.size) == expected
+}
