@@ -772,3 +772,17 @@ test "a note of several lines, or one with a quote in it, is just a note" with s
       == CommandResult { stdout }
   })
 }
+
+test "a prep column with a longer name is a mistake, and no scene loses its prep" with scenarios {
+  list = "scene,site,camera,light,minutes,Prep (min)\n"
+    + "1,Yard,West,behind,60,45\n2,Yard,West,behind,60,45\n"
+  with_tool(() => {
+    expect run_on_files(yard(), list, "2027-06-14 --hours 07:00-19:00") == refusal(
+      1,
+      "scenes.csv:1: the column `Prep (min)` isn't read as prep (call it `prep`, or add a `prep`"
+        + " column)",
+    )
+    expect read_file("cards/yard.html") is none and read_file("cards/running-order.csv") is none
+    expect run_on_files(yard(), list, "2027-06-14").exit_code == 0
+  })
+}
