@@ -243,3 +243,37 @@ test "a ditto mark is refused in any column, unless there's a mistake above it" 
   )
   expect complaint(text).first_bytes(expected.size) == expected
 }
+
+table Heading | name: Str     | is_prep: Bool | looks_like_prep: Bool {
+  exact       | " PREP"       | true          | true
+  unit        | "Prep (min)"  | false         | true
+  longer      | "preparation" | false         | true
+  spaced      | " PREP TIME " | false         | true
+  later       | "Set prep"    | false         | false
+  shorter     | "Pre"         | false         | false
+}
+
+type Headings = List<(Column, Heading)> where it.size <= 3
+
+test "prep that's wanted is read or refused, under any name that begins with prep" (
+  headings: Headings,
+) {
+  var names: List<Text> = ["notes", "scene", "site", "camera", "light", "minutes"]
+  var cells: List<Text> = ["", "1", "Mill Yard", "Door", "side", "5"]
+  for (at, heading) in headings {
+    names.insert(at, heading.name)
+    cells.insert(at, if heading.is_prep { "45" } else { "30" })
+  }
+
+  text = "\n{names.join(",")}\n{cells.join(",")}"
+  expect read(text, sites())[0].prep == 0
+
+  near = headings.map(((_, heading)) => heading).filter(heading => heading.looks_like_prep)
+  said = complaint(text, wants_prep: true)
+  match near.count(heading => heading.is_prep) {
+    0 if near.is_empty() => expect read(text, sites(), wants_prep: true)[0].prep == 0
+    0 => expect near.any(heading => said.starts_with("2: the column `{heading.name.trim()}` "))
+    1 => expect read(text, sites(), wants_prep: true)[0].prep == 45
+    else => expect said.starts_with("2: two columns have the same name")
+  }
+}
