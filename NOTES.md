@@ -27,6 +27,7 @@
 13. With `--round`, every booking starts on a round time by its site's clocks.
 14. Without `--round`, or with `--round 1`, no start is put off to make it round.
 15. An unusual line break or a ditto mark never hides a reading or a scene from me.
+16. With `--hours`, my prep is never ignored just because its column's name goes on after `prep`.
 
 ## Other rules
 

@@ -101,6 +101,10 @@ The sun is down until its center is 0.5° up, even over a lower skyline. Twiligh
 An optional `prep` column gives the whole minutes of setting up just before a scene. Blank is 0, and
 prep needs no light. Without `--hours`, the column is ignored.
 
+With `--hours`, if no column is called `prep`, one whose name begins with `prep` in any case, such as
+`Prep (min)`, is a mistake. Call it `prep`, or add a `prep` column. Other names, such as `Setup` or
+`Camera prep`, aren't caught, so those columns are ignored and the scenes get no prep.
+
 ## The running order
 
 Add `--hours 07:00-19:00` to the command above, and the summary is followed by:

@@ -59,6 +59,8 @@ fn read_rows(text: Str, separator: csv.Separator, sites: [Site], wants_prep: Boo
   if has_swallowed_a_row(reader.row) { fail line_breaks.mistake_on(reader.line) }
 
   has_prep = wants_prep and has_column(header, "prep", reader.line)
+  if wants_prep and not has_prep { check_no_prep_is_ignored(reader.row, reader.line) }
+
   var scenes = List<Scene>()
   while next_row(edit reader) {
     row = Row { line: reader.line, header, cells: reader.row }
@@ -119,6 +121,13 @@ fn has_swallowed_a_row(headings: [Text]) -> Bool {
   }
 
   false
+}
+
+// Takes the headings, as they were typed, of a list that has no `prep` column.
+fn check_no_prep_is_ignored(headings: [Text], line: Int) {
+  near = headings.first_where(heading => unicode.name_key(heading).starts_with("prep")) else return
+  advice = "call it `prep`, or add a `prep` column"
+  fail Mistake { line, message: "the column `{unicode.trim(near)}` isn't read as prep ({advice})" }
 }
 
 fn has_column(header: [Text], column: Str, line: Int) -> Bool {
