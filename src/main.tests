@@ -581,12 +581,51 @@ test "--round works with permits, blank cameras and scenes that are left out" wi
 test "a scene is left out if a round start would take it past its light" with scenarios {
   (round, expected) = each(
     (1, "2027-06-14,07:27,07:27,11:15,1,Yard,East,behind,\n"),
-    (5, ",,,,1,Yard,,behind,outside the hours or permits\n"),
+    (5, ",,,,1,Yard,,behind,no round start\n"),
   )
   command = "2027-06-14 --hours 00:00-24:00 --round {round}"
   with_tool(() => {
     expect run_with_prep(yard(), "1,Yard,East,behind,228,", command).exit_code == 0
     expect saved_order() == expected
+  })
+}
+
+test "a scene that only --round keeps out says so everywhere, and the rest keep their reasons"
+    with scenarios {
+  list = """
+    scene,site,camera,light,minutes
+    1 Letter,Yard,East,behind,226
+    2 Chase,Yard,West,behind,200
+    3 Arrival,Yard,West,behind,160
+    4 Breakfast,Yard,East,behind,200
+    5 Quarrel,Yard,East,behind,100
+    6 Picnic,Yard,West,shade,240
+    """
+  stdout = """
+    Yard (yard.html)
+      1 Letter     East  behind for 3 h 46 min  1 window, up to 3 h 48 min
+      2 Chase      West  behind for 3 h 20 min  1 window, up to 3 h 48 min
+      3 Arrival    West  behind for 2 h 40 min  1 window, up to 3 h 48 min
+      4 Breakfast  East  behind for 3 h 20 min  1 window, up to 3 h 48 min
+      5 Quarrel    East  behind for 1 h 40 min  1 window, up to 3 h 48 min
+      6 Picnic     West  shade for 4 h          no window: the light is certain for only 2 h 21 min
+
+    Running order (running-order.csv)
+      2027-06-14  07:30–10:50  4 Breakfast  Yard  East
+
+    Left out
+      1 Letter   no round start
+      2 Chase    outside the hours or permits
+      3 Arrival  no round start
+      5 Quarrel  no room
+      6 Picnic   no window
+
+    """
+  with_tool(() => {
+    expect run_on_files(yard(), list, "2027-06-14 --hours 06:30-17:30 --round 15")
+      == CommandResult { stdout }
+    expect saved_order().contains("\n,,,,1 Letter,Yard,,behind,no round start\n")
+    expect card_called("yard").contains("1 Letter: no round start")
   })
 }
 

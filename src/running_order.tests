@@ -42,7 +42,7 @@ test "a scene that's left out has the first reason that applies" {
 test "a scene that can't start on a round time takes another date, or is left out" {
   rows = "1,A,,shade,130,\n2,A,,shade,100,\n3,A,,shade,230,10"
   expect outcomes(pole("A"), rows) == ["1", "1", "2"]
-  expect outcomes(pole("A"), rows, round: 60) == ["1", "2", "outside the hours or permits"]
+  expect outcomes(pole("A"), rows, round: 60) == ["1", "2", "no round start"]
 }
 
 // The rest is a slow model, written from the ticket. It looks at each minute, and tries each order.
