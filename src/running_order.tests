@@ -104,13 +104,13 @@ fn plain_orders(
   })
 }
 
-fn plain_order(shoot: Shoot, crew: Crew) -> (List<Plain>, List<(Int, Reason)>) {
+fn plain_order(shoot: Shoot, crew: Crew) -> (List<Plain>, List<(Int, Text)>) {
   rows = List.filled_by(shoot.scenes.size, row => Int(row))
   dates = shoot.plans[0].days.map(day => day.date)
   choices = dates.map(date => rows.map(row => plain_choices(shoot, crew, row, date)))
   counts = rows.map(row => choices.count(on_date => not on_date[row].is_empty()))
 
-  var taken = dates.map(_ => List<Int>()), left_out = List<(Int, Reason)>()
+  var taken = dates.map(_ => List<Int>()), left_out = List<(Int, Text)>()
   for row in rows.sorted_by(row => (counts[row], row)) {
     scene = shoot.scenes[row]
     possible = List.filled_by(dates.size, at => at).filter(at => {
@@ -126,11 +126,15 @@ fn plain_order(shoot: Shoot, crew: Crew) -> (List<Plain>, List<(Int, Reason)>) {
       plan.offers.any(offer => offer.shot.scene == scene.name and not offer.windows.is_empty())
     })
 
+    unrounded = Crew { ..crew, round: 1 }
     match best {
       some(at) => taken[at].push(row)
-      none if not has_window => left_out.push((row, :no_window))
-      none if counts[row] == 0 => left_out.push((row, :closed))
-      none => left_out.push((row, :no_room))
+      none if not has_window => left_out.push((row, "no window"))
+      none if counts[row] > 0 => left_out.push((row, "no room"))
+      none if dates.any(date => not plain_choices(shoot, unrounded, row, date).is_empty()) => {
+        left_out.push((row, "no round start"))
+      }
+      none => left_out.push((row, "outside the hours or permits"))
     }
   }
 
@@ -202,7 +206,7 @@ fn check_with_model(
     end: booking.period.end,
   })
 
-  expect (bookings, order.left_out.map(left => (Int(left.row), left.reason)))
+  expect (bookings, order.left_out.map(left => (Int(left.row), Text(left.reason.label))))
     == plain_order(shoot, crew)
 }
 
@@ -262,5 +266,39 @@ test "a scene is left out only if no date can take it beside the scenes that it 
     for left in order.left_out {
       expect plain_orders(shoot, crew, choices, [], there + [left.row]).is_empty()
     }
+  }
+}
+
+type Slack = Int where -2 <= it <= 60
+type TightRows = List<(Few, Slack, Few)> where 1 <= it.size <= 5
+
+// The model's scenes seldom need all but a few minutes of a window.
+test "a scene that's left out is booked once what its reason blames is taken away, and not before" (
+  rows: TightRows,
+  shift: (Step, Step),
+  permit: (Step, Step),
+  round: Interval,
+) {
+  var list = ""
+  for row, (camera, slack, prep) in rows {
+    // Each camera's window is 228 minutes.
+    list.add("{row},Yard,{["", "East", "West"][camera]},behind,{228 - slack},{7 * prep}\n")
+  }
+
+  (yard, dates) = (ringed_site("Yard", "51.5, -0.1", "Europe/London", 20), "2027-06-14..2027-06-15")
+  open = shoot_of(yard, dates, list)
+  shoot = shoot_of("{yard}permit: {dates}, {hours_of(permit.0, permit.1)}", dates, list)
+  crew = Crew { hours: hours_of(shift.0, shift.1), move: 0, round }
+  for left in make(shoot.plans, shoot.scenes, crew).left_out {
+    remedies = [
+      ("no room", shoot.plans, crew),
+      ("no round start", shoot.plans, Crew { ..crew, round: 1 }),
+      ("outside the hours or permits", open.plans, crew_of("00:00-24:00", 0)),
+    ]
+    first = remedies.first_where(((_, plans, other)) => {
+      make(plans, [left.scene], other).left_out.is_empty()
+    })
+
+    expect left.reason.label == (first.map(remedy => remedy.0) else "no window")
   }
 }
