@@ -2,10 +2,10 @@
 
 ## Open questions about the spec
 
-1. Should a scene that only `--round` keeps out have a reason of its own? Say that it needs all of a
-   window from 07:27 to 11:15. Starting at 07:30 would run past its light, so it's left out. The
-   ticket names no new reason, so it gets the one for a scene that fits no date even alone, `outside
-   the hours or permits`, though longer hours wouldn't help it.
+1. Should a scene that only midnight keeps out have a reason of its own? Say that it needs all of a
+   window from 07:27 and has 8 hours of prep, or that its window passes midnight. A booking has to lie
+   within one date, so it's left out as `outside the hours or permits`, even with hours of
+   00:00-24:00. It does fall outside that date's hours, but longer ones can't be given.
 
 ## Rules that must always hold
 
@@ -28,6 +28,7 @@
 14. Without `--round`, or with `--round 1`, no start is put off to make it round.
 15. An unusual line break or a ditto mark never hides a reading or a scene from me.
 16. With `--hours`, my prep is never ignored just because its column's name goes on after `prep`.
+17. The reason that I'm given for a left-out scene is true.
 
 ## Other rules
 

@@ -151,9 +151,14 @@ It has these limits:
 - A scene never changes date once it has one, so another choice of dates might fit more scenes.
 - No time is kept for a move between one date's last scene and the next date's first.
 
-A scene is left out with `no window` if it has none, or else `outside the hours or permits` if it fits
-no date even alone, or else `no room`. The second reason also covers a scene whose windows are all too
-short once its start is rounded. The exit is still 0.
+A scene that's left out has the first of these reasons that applies. The exit is still 0.
+
+| Reason | Meaning |
+|-|-|
+| `no window` | It has no window. |
+| `outside the hours or permits` | It fits no date even alone, with `--round 1`. Hours stop at midnight, so that includes a scene that would have to cross it, or whose prep would. |
+| `no round start` | It fits no date alone, but would fit one with `--round 1`. |
+| `no room` | It fits a date alone, but none beside the scenes that are booked there. |
 
 running-order.csv is saved beside the cards. `call` is when the prep begins, and the scenes that are
 left out come last, with the reason as the note. Each card also lists its own site's bookings and

@@ -35,7 +35,13 @@ fn booked(sketches: [Sketch], move: Int, round: Interval = 1) -> List<(Int, Int,
       },
     })
 
-    candidates.push(Candidate { row, scene: list[row], slots: found, round_times })
+    candidates.push(Candidate {
+      row,
+      scene: list[row],
+      slots: found,
+      round_times,
+      fits_unrounded: true,
+    })
   }
 
   if not can_book(candidates, whole_day(), move) { return none }

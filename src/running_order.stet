@@ -14,6 +14,7 @@ pub data Crew { hours: Hours, move: Minutes, round: Interval }
 pub table Reason | label: Str {
   no_window      | "no window"
   closed         | "outside the hours or permits"
+  no_round_start | "no round start"
   no_room        | "no room"
 }
 
@@ -85,7 +86,9 @@ pub fn make(plans: [Plan], scenes: [Scene], crew: Crew) -> RunningOrder {
     }
 
     if chosen[row] is none {
-      left_out.push(LeftOut { row, scene, reason: reason_for(plans, scene, date_counts[row]) })
+      fits_unrounded = candidates.any(on_day => on_day[row].fits_unrounded)
+      reason = reason_for(plans, scene, date_counts[row], fits_unrounded)
+      left_out.push(LeftOut { row, scene, reason })
     }
   }
 
@@ -131,13 +134,14 @@ fn preference(there: [Candidate], scene: Scene) -> Int {
   if there.is_empty() { 1 } else { 2 }
 }
 
-fn reason_for(plans: [Plan], scene: Scene, date_count: Size) -> Reason {
+fn reason_for(plans: [Plan], scene: Scene, date_count: Size, fits_unrounded: Bool) -> Reason {
   site_plan = plans[plan.find(plans, scene.site)]
   if scene.cameras.all(camera => site_plan.offer_for(scene.shot(camera)).windows.is_empty()) {
     return :no_window
   }
 
-  if date_count == 0 { :closed } else { :no_room }
+  if date_count > 0 { return :no_room }
+  if fits_unrounded { :no_round_start } else { :closed }
 }
 
 // Whether it's a row of the list, for exactly its minutes, at a time that's allowed on a shooting

@@ -11,7 +11,13 @@ import ./track { Period }
 pub data Slot { camera: Camera, period: Period }
 
 // A scene on one date. Its row counts from 0, and its slots are in the order of its cameras.
-pub data Candidate { row: Size, scene: read Scene, slots: List<Slot>, round_times: RoundTimes }
+pub data Candidate {
+  row: Size,
+  scene: read Scene,
+  slots: List<Slot>,
+  round_times: RoundTimes,
+  fits_unrounded: Bool,  // Whether it would have a slot if it could start at any minute.
+}
 
 // Returns a candidate for each scene. One that doesn't fit on this day has no slots.
 pub fn on_day(
@@ -33,8 +39,8 @@ pub fn on_day(
   for row, scene in scenes {
     at = plan.find(plans, scene.site)
     round_times = RoundTimes { zone: plans[at].site.zone, day: day.period, interval: round }
-    slots = slots_for(plans[at], scene, day, open[at], round_times)
-    candidates.push(Candidate { row, scene, slots, round_times })
+    (slots, fits_unrounded) = slots_for(plans[at], scene, day, open[at], round_times)
+    candidates.push(Candidate { row, scene, slots, round_times, fits_unrounded })
   }
 
   candidates
@@ -67,31 +73,35 @@ fn open_periods(site: Site, hours: Hours, day: Day) -> List<Period> {
   periods
 }
 
+// Also returns whether the scene would fit if its start weren't rounded.
 fn slots_for(
   plan: Plan,
   scene: Scene,
   day: Day,
   open: [Period],
   round_times: RoundTimes,
-) -> List<Slot> {
-  claim every slot in result { slot.is_found(plan, scene, open) }
-  claim every slot in result { round_times.has(slot.period.start) }
+) -> (List<Slot>, Bool) {
+  claim every slot in result.0 { slot.is_found(plan, scene, open) }
+  claim every slot in result.0 { round_times.has(slot.period.start) }
 
-  var slots = List<Slot>()
+  var slots = List<Slot>(), fits_unrounded = false
   for camera in scene.cameras {
     invariant every slot in slots { slot.is_found(plan, scene, open) }
 
     for window in plan.offer_for(scene.shot(camera)).windows_in(day) {
       for allowed in open {
         ready = max(window.start, allowed.start + 1m * scene.prep)
+        end = min(window.end, allowed.end)
+        if Period { start: ready, end }.minutes() >= scene.minutes { fits_unrounded = true }
+
         start = round_times.first_from(ready) else continue
-        period = Period { start, end: min(window.end, allowed.end) }
+        period = Period { start, end }
         if period.minutes() >= scene.minutes { slots.push(Slot { camera, period }) }
       }
     }
   }
 
-  slots
+  (slots, fits_unrounded)
 }
 
 // Whether the scene could be shot in the whole of each slot.
