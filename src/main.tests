@@ -812,6 +812,16 @@ test "a note of several lines, or one with a quote in it, is just a note" with s
   })
 }
 
+test "a site with gaps and no scenes gets a card with its signs" with scenarios {
+  lines = "site: S\nposition: 51.5, -0.1\ntime zone: Europe/London\n"
+    + "skyline: 120, 5\nskyline: 150, 5\nskyline: 210, 5\nskyline: 240, 5\n"
+  with_tool(() => {
+    expect run_on_files(lines, "scene,site,camera,light,minutes,prep (min)\n", "2027-04-15")
+      == CommandResult { stdout: "S (s.html)\n  no scenes\n" }
+    expect card_called("s").count(">unknown</text>") == 4
+  })
+}
+
 test "a prep column with a longer name is a mistake, and no scene loses its prep" with scenarios {
   list = "scene,site,camera,light,minutes,Prep (min)\n"
     + "1,Yard,West,behind,60,45\n2,Yard,West,behind,60,45\n"

@@ -510,3 +510,26 @@ test "a wide gap's sign is in view, over that gap, and clear of the panorama's l
     expect diagram.view is :overhead or under.is_empty()
   }
 }
+
+fn readings_at(bearings: [Int]) -> Text {
+  bearings.map(bearing => "skyline: {bearing}, 5\n").join("")
+}
+
+test "the sun's hours don't cover the sign for a gap to the south" {
+  place = "position: 51.5, -0.1\ntime zone: Europe/London\n"
+  plan = plan_of(place + readings_at([120, 150, 210, 240]), "2027-04-15")
+  for diagram in diagrams_of(plan) {
+    signs = diagram.signs()
+    expect signs.size == 2
+    expect not signs.any(sign => diagram.circles(sun_color).any(hour => hour.overlaps(sign)))
+  }
+}
+
+test "the signs for a ring of narrow gaps don't cover each other" {
+  readings = readings_at(List.filled_by(12, i => 30 * i))
+  for diagram in diagrams_of(plan_of("{london}max gap: 20\n{readings}", "2027-04-15")) {
+    signs = diagram.signs()
+    expect signs.size == 12
+    for sign in signs { expect signs.count(other => other.overlaps(sign)) == 1 }
+  }
+}
