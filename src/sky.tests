@@ -533,3 +533,106 @@ test "the signs for a ring of narrow gaps don't cover each other" {
     for sign in signs { expect signs.count(other => other.overlaps(sign)) == 1 }
   }
 }
+
+// Returns the room that's taken by the numbers and names, and by each pixel of the sun's paths.
+fn Diagram.all_but_signs(self) -> List<Room> {
+  var rooms = @circles(sun_color) + @markers()
+  for (shown, room) in @writing() {
+    if shown != "unknown" { rooms.push(room) }
+  }
+
+  for line in between(@svg, "<path d='", "'")
+      .flat_map(path => path.split('M').map(part => Text(part))) {
+    points = points_in(line)
+    for i in 1..points.size {
+      (a, b) = (points[i - 1], points[i])
+      steps = pixel((a.x - b.x).hypot(a.y - b.y)) + 1
+      for step in 0..=steps {
+        part = F64(step) / F64(steps)
+        center = Point { x: a.x + (b.x - a.x) * part, y: a.y + (b.y - a.y) * part }
+        rooms.push(Room { center, radius: 1.0 })
+      }
+    }
+  }
+
+  rooms
+}
+
+// Whether all of a box is over the sky, to the page's tenth of a pixel.
+fn Diagram.is_over_sky(self, room: Room) -> Bool {
+  (across, down) = (room.half_width - 0.1, room.half_height - 0.1)
+  [(-across, -down), (-across, down), (across, -down), (across, down)].all(((x, y)) => {
+    corner = Point { x: room.center.x + x, y: room.center.y + y }
+    0.0 <= @spot(corner).height <= 90.0 and (@view is :overhead or 35.0 <= corner.x <= 935.0)
+  })
+}
+
+// Returns where a sign for this bearing would be at a height, with 3 pixels to spare all around.
+fn Diagram.roomy_sign(self, bearing: Int, height: Int) -> Room {
+  var center = @view.point(bearing, height)
+  if @view is :panorama(_) { center.x = center.x.clamp(68.0, 902.0) }
+  Room { center, half_width: 36.0, half_height: 12.0 }
+}
+
+// Checks that each sign is clear and on its gap's bearing, and that it moves from its usual height,
+// or is left off, only if it has to.
+fn check_signs(plan: Plan) {
+  gaps = plan.site.skyline.stretches().filter(gap => not gap.is_measured and gap.arc.width >= 30_00)
+  for diagram in diagrams_of(plan) {
+    (signs, others) = (diagram.signs(), diagram.all_but_signs())
+    for sign in signs {
+      expect diagram.is_over_sky(sign)
+      expect not others.any(other => other.overlaps(sign))
+      expect signs.count(other => other.overlaps(sign)) == 1
+    }
+
+    var count = 0
+    for gap in gaps {
+      middle = angles.bearing_of(gap.arc.start + gap.arc.width / 2)
+      own = signs.first_where(sign => {
+        height = angles.from_degrees(diagram.spot(sign.center).height)
+        sign.center.distance(diagram.roomy_sign(middle, height).center) < 0.2
+      })
+
+      taken = others + signs.filter(sign => own != sign)
+      clear = List
+        .filled_by(88, height => diagram.roomy_sign(middle, 100 * height))
+        .filter(room => {
+          diagram.is_over_sky(Room { ..room, half_width: 33.0, half_height: 9.0 })
+            and not taken.any(other => other.overlaps(room))
+        })
+
+      if own is some(sign) {
+        usual = diagram.roomy_sign(middle, 48_00).center
+        expect clear.all(room => sign.center.distance(usual) < room.center.distance(usual) + 0.2)
+        count += 1
+      } else {
+        expect clear.is_empty()
+      }
+    }
+
+    expect signs.size == count
+  }
+}
+
+type Latitude = Int where -90 <= it <= 90
+type Bearings = List<Degrees> where it.size <= 12
+
+test "wherever the sun and the gaps are, each sign is clear, and as near its place as it can be" (
+  latitude: Latitude,
+  days: (DayOfYear, DayOfYear),
+  readings: Bearings,
+  cameras: Bearings,
+) {
+  lines = readings_at(readings) + cameras_at(cameras.map(bearing => 100 * bearing))
+  dates = "{date_in_2027(days.0)},{date_in_2027(days.1)}"
+  check_signs(plan_of("position: {latitude}, 0\ntime zone: UTC\nmax gap: 20\n{lines}", dates))
+}
+
+// Near the equator, the sun's path leaps across the top of the panorama.
+test "a ring of narrow gaps has clear signs at every latitude" {
+  (latitude, first) = (each(-34, 0, 1, 23, 52, 78, 90), each(0, 15))
+  readings = readings_at(List.filled_by(12, i => first + 30 * i))
+  dates = each("2027-03-20", "2027-04-15", "2027-06-21,2027-12-21")
+  check_signs(plan_of("position: {latitude}, 0\ntime zone: UTC\nmax gap: 20\n{readings}", dates))
+}
