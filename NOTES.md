@@ -29,6 +29,7 @@
 15. An unusual line break or a ditto mark never hides a reading or a scene from me.
 16. With `--hours`, my prep is never ignored just because its column's name goes on after `prep`.
 17. The reason that I'm given for a left-out scene is true.
+18. No "unknown" sign is covered, or covers a number.
 
 ## Other rules
 
@@ -49,6 +50,9 @@
   repeated time counts as part of the later date, and is printed with the earlier one.
 - A gap under 30° wide has no "unknown" sign, and is shown by its color. A sign is in the middle of
   its gap, unless it has to move in from the panorama's edge.
+- A sign is 48° up, or else at the nearest clear height from 3° to 87°, in quarters of a degree and
+  the higher on a tie. It stays inside the sky, a pixel from what it avoids, and may cover the grid, a
+  reading's dot or a line of sight. A dashed path counts as solid.
 - A date that the site's clocks skipped has no windows, and its row says so.
 - Bearings and heights are rounded to 0.01°. Two different heights at one bearing are a mistake.
 - Names of sites, cameras, fields and columns ignore case. A camera's name can't have a comma.

@@ -76,6 +76,11 @@ it would touch another number, it goes farther out along its own line, and the d
 it. Each number can be read when up to six cameras face the same way or nearly so. More are stacked
 in the same way, but may not suit a printed page.
 
+A gap of 30° or more has an "unknown" sign. It keeps its bearing, and moves higher or lower over the
+sky until it touches no sun's path, no number and no other sign. If no height is clear, as when the
+sun climbs straight up the middle of the gap, that diagram leaves the gap to its color. The caption
+still lists it.
+
 ## The scene list
 
 It's a CSV file with these columns, in any order. Other columns are ignored. Leave the camera blank

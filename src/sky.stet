@@ -1,4 +1,6 @@
 // Draws a site's skyline, its cameras and the sun's paths.
+part signs
+
 import markup
 import ./angles { Arc, degree, full_turn, half_turn, right_angle }
 import ./plan { Day, Plan }
@@ -18,12 +20,20 @@ data Marker { facing: Int, height: Int, at: Point }
 
 data HourMark { at: Point, hour: Text, is_open: Bool }
 
+// A line runs to each joined point from the one before it.
+data SunPath { points: List<PathPoint> }
+data PathPoint { at: Point, is_joined: Bool }
+
 // The margin past the horizon has rows, for the markers and then the compass points' names.
 const first_row = -4 * degree
 const row_height = 9 * degree
 
 // The pixels from the center of a marker or a name to the diagram's edge.
 const padding = 11
+
+const grid_step = 15 * degree
+const marker_radius = 9
+const hour_radius = 10
 
 const sky_color = "#fff8e1"
 const sun_color = "#c75b00"
@@ -80,11 +90,19 @@ fn View.shapes(self, plan: Plan, hours: [HourMark], markers: [Marker]) -> List<H
   }
 
   for marker in markers { shapes.push(@line_of_sight(marker)) }
-  for stretch in stretches { shapes.append(@unknown_sign(stretch)) }
-  for index, day in outermost_days(plan) { shapes.push(@sun_path(site, day, is_dashed: index > 0)) }
+
+  paths = outermost_days(plan).map(day => @sun_path(site, day))
+  for at in @sign_places(stretches, @obstacles(paths, hours, markers)) {
+    shapes.append(unknown_sign(at))
+  }
+
+  for index, path in paths { shapes.push(path.shape(is_dashed: index > 0)) }
   for hour in hours { shapes.append(hour.shapes()) }
   for index, marker in markers {
-    shapes.append([dot(marker.at, 9, camera_color), label(marker.at, "{index + 1}", "#fff")])
+    shapes.append([
+      dot(marker.at, marker_radius, camera_color),
+      label(marker.at, "{index + 1}", "#fff"),
+    ])
   }
 
   shapes
@@ -124,24 +142,6 @@ fn View.stretch(self, stretch: Stretch) -> List<Html> {
   @band(stretch.arc, low, top, color(:uncertain)) + @band(stretch.arc, 0, low, color(:blocked))
 }
 
-// A narrow gap has no room for a sign, and is left to its color.
-fn View.unknown_sign(self, stretch: Stretch) -> List<Html> {
-  if stretch.is_measured or stretch.arc.width < 30 * degree { return [] }
-
-  var at = @point(angles.bearing_of(stretch.arc.start + stretch.arc.width / 2), 48 * degree)
-
-  // Near a panorama's edge, it moves in until all of it is over the sky.
-  if self is :panorama(_) {
-    at.x = at.x.clamp(@point_after_seam(0, 0).x + 33.0, @point_after_seam(full_turn, 0).x - 33.0)
-  }
-
-  (left, top) = ((at.x - 33.0).to_fixed(1), (at.y - 9.0).to_fixed(1))
-  [
-    "<rect x='{left}' y='{top}' width='66' height='18' rx='4' fill='#8a2a6b'/>",
-    label(at, "unknown", "#fff"),
-  ]
-}
-
 // Fills an arc of the sky between two heights. It's in two pieces if it crosses the seam.
 fn View.band(self, arc: Arc, low: Int, high: Int, fill: Str) -> List<Html> {
   start = angles.clockwise(@seam(), arc.start)
@@ -164,14 +164,9 @@ fn View.contour(self, from: Int, to: Int, height: Int) -> List<Point> {
 
 fn View.grid(self, markers: [Marker]) -> List<Html> {
   var shapes = List<Html>()
-  for height in 0..right_angle by 15 * degree {
+  for height in 0..right_angle by grid_step {
     shapes.push(faint_line(@contour(0, full_turn, height)))
-    start = @point_after_seam(0, height)
-    if self is :panorama(_) {
-      shapes.push(label(Point { ..start, x: start.x - 16.0 }, angles.label(height), ink))
-    } else if height > 0 and height % (30 * degree) == 0 {
-      shapes.push(label(start, angles.label(height), ink))
-    }
+    if @label_place(height) is some(at) { shapes.push(label(at, angles.label(height), ink)) }
   }
 
   places = @compass_places(markers)
@@ -183,6 +178,13 @@ fn View.grid(self, markers: [Marker]) -> List<Html> {
   }
 
   shapes
+}
+
+// Returns where the number for one of the grid's heights goes, if it has one.
+fn View.label_place(self, height: Int) -> Point? {
+  start = @point_after_seam(0, height)
+  if self is :panorama(_) { return Point { ..start, x: start.x - 16.0 } }
+  if height > 0 and height % (30 * degree) == 0 { start } else { none }
 }
 
 // Returns where each compass point's name goes, which is in the row past any markers that are near.
@@ -218,8 +220,8 @@ fn View.line_of_sight(self, marker: Marker) -> Html {
   "<polyline points='{sight}' stroke='{camera_color}' stroke-width='1.5'/>"
 }
 
-fn View.sun_path(self, site: Site, day: Day, is_dashed: Bool) -> Html {
-  var path = "", previous: Point? = none
+fn View.sun_path(self, site: Site, day: Day) -> SunPath {
+  var points = List<PathPoint>(), previous: Point? = none
   for minute in 0..=day.period.minutes() by 3 {
     position = sun.position(site.place, day.period.start + 1m * minute)
     if position.height < 0 {
@@ -230,8 +232,17 @@ fn View.sun_path(self, site: Site, day: Day, is_dashed: Bool) -> Html {
     // A jump of over half the panorama's width means that the sun has crossed the seam.
     point = @point(position.bearing, position.height)
     is_joined = previous is some(before) and (point.x - before.x).abs() < 450.0
-    path.add("{if is_joined { "L" } else { "M" }}{points_text([point])}")
+    points.push(PathPoint { at: point, is_joined })
     previous = point
+  }
+
+  SunPath { points }
+}
+
+fn SunPath.shape(self, is_dashed: Bool) -> Html {
+  var path = ""
+  for point in @points {
+    path.add("{if point.is_joined { "L" } else { "M" }}{points_text([point.at])}")
   }
 
   dashes = if is_dashed { "6 4" } else { "none" }
@@ -262,9 +273,13 @@ fn View.hours(self, site: Site, days: [Day]) -> List<HourMark> {
 
 fn HourMark.shapes(self) -> List<Html> {
   if @is_open {
-    [dot(@at, 10, sun_color), dot(@at, 9, "#fff"), label(@at, @hour, sun_color)]
+    [
+      dot(@at, hour_radius, sun_color),
+      dot(@at, hour_radius - 1, "#fff"),
+      label(@at, @hour, sun_color),
+    ]
   } else {
-    [dot(@at, 10, sun_color), label(@at, @hour, "#fff")]
+    [dot(@at, hour_radius, sun_color), label(@at, @hour, "#fff")]
   }
 }
 

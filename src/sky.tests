@@ -331,10 +331,16 @@ test "a flat roof is too close to call from its corners' height up to its top" {
 
 test "each wide gap has a sign in its middle" {
   lines = "skyline: 10, 5\nskyline: 50, 5\nskyline: 200, 5\nskyline: 230, 5"
-  for diagram in diagrams_of(plan_of(each(london, sydney) + lines)) {
+
+  // In midwinter, the sun is too low to be in their way.
+  (place, date) = each((london, "2027-12-21"), (sydney, "2027-06-21"))
+  for diagram in diagrams_of(plan_of(place + lines, date)) {
     signs = diagram.labels("#fff").filter(((shown, _)) => shown == "unknown")
     expect signs.size == 2 and signs[0].1.is_at(125_00, 48_00) and signs[1].1.is_at(300_00, 48_00)
   }
+
+  // At the equinox, Sydney's sun passes over one of those places.
+  check_signs(plan_of(place + lines))
 }
 
 // The room that a shape takes on the page. A circle's has no width or height but its radius.
@@ -532,6 +538,13 @@ test "the signs for a ring of narrow gaps don't cover each other" {
     expect signs.size == 12
     for sign in signs { expect signs.count(other => other.overlaps(sign)) == 1 }
   }
+}
+
+test "a gap is left to its color if the sun's path runs all the way up its middle" {
+  // On the equator at the equinox, the sun climbs due east. The gap is from 45° to 135°.
+  lines = "position: 0, 0\ntime zone: UTC\n" + readings_at([135, 180, 225, 270, 315, 0, 45])
+  map = diagrams_of(plan_of(lines))[1]
+  expect map.signs().is_empty() and map.svg.contains(color(:unknown))
 }
 
 // Returns the room that's taken by the numbers and names, and by each pixel of the sun's paths.
