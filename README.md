@@ -20,7 +20,8 @@ You can give several surveys, and any dates from 2000 to 2099. It exits with 0 i
 written, even if a scene has no window. It exits with 1 for a mistake in a file, 2 for a wrong option
 or a file that can't be read as UTF-8, and 3 if it can't write. An `--out` folder in which a card or the
 running order would replace one of the inputs is a wrong option. Each year of consecutive dates takes
-about 20 MB of memory. A running order adds more, since every site's windows are kept at once.
+about 20 MB of memory, and more for each scene and camera on the largest card: a year of 100 scenes
+from two cameras took 250 MB. A running order adds more, since every site's windows are kept at once.
 
 ## A survey
 
@@ -204,7 +205,7 @@ order that:
 - Every scene is either booked once or listed once as left out.
 
 The choices are only tested: that each scene gets the date, place in the order, camera and earliest
-start that the rules give, and that it's left out only when no date can take it.
+start that the rules give, and that it's left out only when no date can take it, with a true reason.
 
 It's also proved that no file is saved until the surveys and the scene list have been accepted, and
 every site has passed the check of its zone. The program never removes a file, but it does replace one
@@ -219,13 +220,13 @@ This is how the rest is tested:
 | The top between two readings | Against a search along the edge, and with the sun behind generated beams in space. |
 | Whether a zone fits | At the edges of the rule, and against the sun's height at noon, for generated zones and longitudes. |
 | Whether the sites have the same clocks | By examples. |
-| Reading the files, the dates and the hours, and finding mistakes | By examples, with damaged files, and with generated extra columns. |
+| Reading the files, the dates and the hours, and finding mistakes | By examples, with damaged files, and with generated extra columns, line ends, ditto marks and names for prep. |
 | Making a request for each of a scene's cameras | By examples. |
 | The times that are printed, and clock changes | By reading them back around every change in every zone, which also has to be in whole minutes. |
 | The longest run, and the time that was left out | Against a plain walk through the site's clock, on generated plans. |
 | The words on a card, including its list of unmeasured gaps | By examples that read finished cards. |
 | Finding the next round time | Against a walk through the minutes, around every clock change in every zone. |
-| Each scene's date and start, each date's order and cameras, and why a scene is left out | Against a plain model that tries every minute and every order, on generated shoots, with and without rounding. The limit of 10 is tested by examples. |
+| Each scene's date and start, each date's order and cameras, and why a scene is left out | Against a plain model that tries every minute and every order, on generated shoots, with and without rounding. The limit of 10 is tested by examples, and each reason also by taking away what it blames. |
 | The running order as it's printed, saved and put on the cards | By examples that read all three. |
-| The bars and diagrams | By reading colors and positions back from the SVG, and the room that each marker and sign takes, for generated cameras and gaps. No test renders a page. |
+| The bars and diagrams | By reading colors and positions back from the SVG, and the room that each marker and sign takes, for generated cameras, gaps, latitudes and dates. No test renders a page. |
 | Finished cards | test/cross_check.py compares their windows and each day's times with a separate calculation, at eight places around the world. |
