@@ -1,12 +1,5 @@
 # Notes
 
-## Open questions about the spec
-
-1. Should a scene that only midnight keeps out have a reason of its own? Say that it needs all of a
-   window from 07:27 and has 8 hours of prep, or that its window passes midnight. A booking has to lie
-   within one date, so it's left out as `outside the hours or permits`, even with hours of
-   00:00-24:00. It does fall outside that date's hours, but longer ones can't be given.
-
 ## Rules that must always hold
 
 1. Every minute of a window that I'm offered has the light that my scene asked for.
@@ -17,68 +10,71 @@
    sun or for shade.
 5. If the light is right for long enough, I'm told, and I'm given the whole of that time.
 6. The times on a card are what a clock at the site shows, on one of my shooting dates.
-7. A mistake in a survey or the scene list is reported with its line, and no card is written.
-8. A run never changes my surveys or my scene list.
-9. If a site's zone doesn't fit its longitude, no card is written.
+7. A mistake in a survey or the scene list, such as a zone that doesn't fit its site's longitude, is
+   reported with its line, and no card is written.
+8. An unusual line break or a ditto mark never hides a reading or a scene from me. With `--hours`, my
+   prep is never ignored just because its column's name goes on after `prep`.
+9. A run never changes my surveys or my scene list.
 10. Every booked minute has the scene's light, and it and its prep are inside my hours and permits.
 11. The crew is never booked twice at once, and on each date it always has its time to move.
-12. Every scene is booked once, or listed as left out because no date can take it beside its other
-    scenes.
+12. Every scene is booked once, or listed as left out, with a true reason, because no date can take
+    it beside its other scenes.
 13. With `--round`, every booking starts on a round time by its site's clocks.
-14. Without `--round`, or with `--round 1`, no start is put off to make it round.
-15. An unusual line break or a ditto mark never hides a reading or a scene from me.
-16. With `--hours`, my prep is never ignored just because its column's name goes on after `prep`.
-17. The reason that I'm given for a left-out scene is true.
-18. No "unknown" sign is covered, or covers a number.
+14. No "unknown" sign is covered, or covers a number.
 
 ## Other rules
 
-- "Behind" is behind the subject, so the camera looks toward the sun. README.md's angles of 45°, 135°
-  and 60° are the owner's.
-- Twilight isn't open shade.
-- Bearings are true, unless the survey gives a declination.
-- The sun is down until its center is 0.5° up, even over a lower skyline.
+Reading the files:
+
 - One mistake is reported per run. In a survey, it needn't be the topmost one.
-- A site at exactly 60° S, or at the North Pole, has its zone checked like any other.
-- The sun is treated as reaching 0.5° from its center, to cover its disc and a minute's movement. So
-  windows start and end a few minutes on the safe side. Nothing more is allowed for a scout's error.
-- A window ends as its last time begins, so 09:00–09:30 is 30 minutes.
-- A window may pass midnight if both dates are shooting dates. It's then listed under each.
-- On a day when the clocks change, each time has its zone's abbreviation. The zones' rules are built
-  into the program, so a change in the law needs a new build.
-- Until 2010, a few zones, such as Newfoundland's, turned their clocks back across midnight. The
-  repeated time counts as part of the later date, and is printed with the earlier one.
-- A gap under 30° wide has no "unknown" sign, and is shown by its color. A sign is in the middle of
-  its gap, unless it has to move in from the panorama's edge.
-- A sign is 48° up, or else at the nearest clear height from 3° to 87°, in quarters of a degree and
-  the higher on a tie. It stays inside the sky, a pixel from what it avoids, and may cover the grid, a
-  reading's dot or a line of sight. A dashed path counts as solid.
-- A date that the site's clocks skipped has no windows, and its row says so.
-- Bearings and heights are rounded to 0.01°. Two different heights at one bearing are a mistake.
 - Names of sites, cameras, fields and columns ignore case. A camera's name can't have a comma.
-- `back`, `backlight`, `sidelight` and `open shade` are accepted as lights too.
-- Each scene's windows are found alone, so two scenes may be offered the same time. Only the running
-  order keeps them apart.
-- Every site gets a card, even if it has no scenes or no readings. A scene's site needs a camera.
-- A card is named after its site's letters and digits. Two sites with the same card name are a
-  mistake, so a site can't be spread over two surveys.
-- A run replaces its own cards, each in one piece, and leaves any other file in the folder alone. It
-  stops at a card that it can't write, such as a link, and the later sites keep their old cards.
+- Bearings and heights are rounded to 0.01°. Two different heights at one bearing are a mistake.
+- In a survey, white space, control codes and zero-width characters don't count as visible.
+- A bad permit is a mistake even without `--hours`. A permit's dates can be in any year.
 - A scene list's cells may be separated by commas, semicolons, tabs or bars. Empty rows are skipped,
   and any other row needs as many cells as the header. Only ignored columns can share a name.
-- In a survey, white space, control codes and zero-width characters don't count as visible.
+- Two rows with the same name are two scenes. A scene's site needs a camera.
+- `back`, `backlight`, `sidelight` and `open shade` are accepted as lights too.
 - A scene list's header is a mistake if it has an unusual line break past its fifth column, with
   enough cells after it to be a row. Other such breaks in a cell are part of that cell.
 - After a ditto mark, a no-break space is a space but a tab isn't, and an unusual line break ends the
   line. A quote that's never closed counts as running past its line, even the last one.
-- Two rows with the same name are two scenes. With `--hours`, two `prep` columns are a mistake.
-- A bad permit is a mistake even without `--hours`. A permit's dates can be in any year.
+
+Windows and times:
+
+- The sun is treated as reaching 0.5° from its center, to cover its disc and a minute's movement. So
+  windows start and end a few minutes on the safe side. Nothing more is allowed for a scout's error.
+- A window ends as its last time begins, so 09:00–09:30 is 30 minutes.
+- A window may pass midnight if both dates are shooting dates. It's then listed under each.
+- Each scene's windows are found alone, so two scenes may be offered the same time. Only the running
+  order keeps them apart.
+- A time has its zone's abbreviation if the clocks change on the date that it's listed under, or
+  during its window.
+- The zones' rules are built into the program, so a change in the law needs a new build.
+- Until 2010, a few zones, such as Newfoundland's, turned their clocks back across midnight. The
+  repeated time counts as part of the later date, and is printed with the earlier one.
+- A date that the site's clocks skipped has no windows, and its row says so.
+
+The running order:
+
 - A permit goes by the date and the time that the site's clocks show. A time that they show twice is
-  inside the hours or a permit both times. Prep, scenes and moves are in minutes that really pass.
+  inside the hours or a permit both times, and round both times. One that they skip isn't used.
+- Prep, scenes and moves are in minutes that really pass.
 - Sites have the same clocks if they show the same time, whatever their zones are called.
 - A change of site counts as a move in choosing a date's order, even with `--move 0`.
-- With `--round`, dates, orders and cameras are judged by the rounded starts, so they can differ from
-  those without it. Rounding never takes a scene past its light, the hours or a permit.
-- A round time that the clocks show twice is round both times, and one that they skip isn't used.
-- running-order.csv is saved after the cards, in one piece, as UTF-8 with LF line ends. A run without
-  `--hours` leaves an old one alone. A name that a spreadsheet would run as a formula gets a ' first.
+
+What's written:
+
+- Every site gets a card, even if it has no scenes or no readings.
+- A card is named after its site's letters and digits. Two sites with the same card name are a
+  mistake, so a site can't be spread over two surveys.
+- Each file is replaced in one piece. A run stops at a card that it can't write, such as a link, and
+  the later sites keep their old cards.
+- running-order.csv is saved after the cards, as UTF-8 with LF line ends. A name that a spreadsheet
+  would run as a formula gets a ' first.
+- A run leaves any other file in the folder alone, so one without `--hours` keeps an old
+  running-order.csv.
+- An "unknown" sign is in the middle of its gap, unless it has to move in from the panorama's edge.
+  It's 48° up, or else at the nearest clear height from 3° to 87°, in quarters of a degree and the
+  higher on a tie. It stays inside the sky, a pixel from what it avoids, and may cover the grid, a
+  reading's dot or a line of sight. A dashed path counts as solid.
