@@ -1,7 +1,7 @@
 // These tests run the real main on a simulated machine.
 import csv
 import server/scenarios { CommandResult, check_all_or_nothing, read_file, run_command, write_file }
-import ./samples { ringed_site }
+import ./samples { ringed_site, yard }
 
 const london: Str = embed "../example/london.txt"
 const scene_list: Str = embed "../example/scenes.csv"
@@ -274,8 +274,6 @@ fn saved_order() -> Text {
   text = read_file("cards/running-order.csv") else panic("it wasn't saved")
   text.strip_prefix("date,call,start,end,scene,site,camera,light,note\n") else panic("no header")
 }
-
-fn yard() -> Text { ringed_site("Yard", "51.5, -0.1", "Europe/London", 20) }
 
 fn park(permits: Str = "") -> Text {
   ringed_site("Park", "51.5, -0.1", "Europe/London", 5, "{permits}camera: South, 180\n")

@@ -7,9 +7,8 @@ import ./angles
 
 // Plans one scene for a camera, at a site whose skyline is level all around.
 fn plan_for(place: Str, zone: Str, height: Int, facing: Int, scene: Str, dates: Str) -> Plan {
-  var lines = "position: {place}\ntime zone: {zone}\ncamera: C, {facing}\n"
-  for bearing in 0..360 by 45 { lines.add("skyline: {bearing}, {height}\n") }
-  samples.plan_of(lines, dates, "1,S,C,{scene}")
+  survey_text = samples.ringed_site("S", place, zone, height, "camera: C, {facing}\n")
+  samples.shoot_from(survey_text, dates, "{samples.header}1,S,C,{scene}").plans[0]
 }
 
 // Lists the windows under each day.

@@ -1,9 +1,8 @@
 import time
 import tzdata
+import ./samples { at }
 
 const intervals: [Interval; 7] = [1, 5, 10, 15, 20, 30, 60]
-
-fn at(timestamp: Str) -> Moment { time.parse(timestamp) else panic("that's a timestamp") }
 
 fn zone_called(name: Str) -> Zone { tzdata.load(name) else panic("that's a zone") }
 

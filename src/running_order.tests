@@ -1,15 +1,12 @@
 import random
 import time
-import ./samples { Shoot, ringed_site, shoot_of }
+import ./samples { Shoot, pole, ringed_site, shoot_of, yard }
 import ./site { Site }
 import ./windows
 
 fn crew_of(hours_text: Str, move: Int, round: Interval = 1) -> Crew {
   Crew { hours: Hours.read(hours_text) else panic("those are hours"), move, round }
 }
-
-// It's in shade at every minute of December.
-fn pole(name: Str) -> Text { ringed_site(name, "-89, 0", "UTC", 60) }
 
 // Returns the day of the month for each scene, or the reason that it has none.
 fn outcomes(survey_text: Str, rows: Str, round: Interval = 1) -> List<Text> {
@@ -45,7 +42,7 @@ test "a scene that can't start on a round time takes another date, or is left ou
   expect outcomes(pole("A"), rows, round: 60) == ["1", "2", "no round start"]
 }
 
-// The rest is a slow model, written from the ticket. It looks at each minute, and tries each order.
+// The rest is a slow model of README.md's rules. It looks at each minute, and tries each order.
 
 // A scene's row, its camera, and its call, start and end.
 data Plain { row: Int, camera: Text, call: Moment, start: Moment, end: Moment }
@@ -285,9 +282,9 @@ test "a scene that's left out is booked once what its reason blames is taken awa
     list.add("{row},Yard,{["", "East", "West"][camera]},behind,{228 - slack},{7 * prep}\n")
   }
 
-  (yard, dates) = (ringed_site("Yard", "51.5, -0.1", "Europe/London", 20), "2027-06-14..2027-06-15")
-  open = shoot_of(yard, dates, list)
-  shoot = shoot_of("{yard}permit: {dates}, {hours_of(permit.0, permit.1)}", dates, list)
+  dates = "2027-06-14..2027-06-15"
+  open = shoot_of(yard(), dates, list)
+  shoot = shoot_of(yard("permit: {dates}, {hours_of(permit.0, permit.1)}"), dates, list)
   crew = Crew { hours: hours_of(shift.0, shift.1), move: 0, round }
   for left in make(shoot.plans, shoot.scenes, crew).left_out {
     remedies = [

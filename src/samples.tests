@@ -25,12 +25,15 @@ pub table LineEnd     | chars: Str | is_usual: Bool {
   paragraph_separator | "\u{2029}" | false
 }
 
+// These are the first lines of scene lists.
+pub const header = "scene,site,camera,light,minutes\n"
+pub const prep_header = "scene,site,camera,light,minutes,prep\n"
+
+pub fn at(timestamp: Str) -> Moment { time.parse(timestamp) else panic("that's a timestamp") }
+
 // Takes the lines of a survey for a site called S, and the rows of a scene list.
 pub fn plan_of(lines: Str, dates: Str = equinox, rows: Str = "") -> Plan {
-  shooting = Dates.read(dates) else panic("those are dates")
-  site = survey.read("site: S\n{lines}", shooting.earliest())[0].1
-  list = scenes.read("scene,site,camera,light,minutes\n{rows}", [site])
-  plan.for_site(site, scenes.shots_of(list), shooting)
+  shoot_from("site: S\n{lines}", dates, header + rows).plans[0]
 }
 
 // Returns the survey of a site whose skyline is level all around.
@@ -46,20 +49,33 @@ pub fn ringed_site(
   lines
 }
 
+// In mid-June, the sun is behind the subject for 228 minutes from each of its two cameras.
+pub fn yard(permits: Str = "") -> Text {
+  ringed_site("Yard", "51.5, -0.1", "Europe/London", 20) + permits
+}
+
+// It's in shade at every minute of the southern summer.
+pub fn pole(name: Str = "Pole", zone: Str = "UTC") -> Text { ringed_site(name, "-89, 0", zone, 60) }
+
 pub data Shoot { plans: List<Plan>, scenes: List<Scene> }
 
 // Takes a whole survey, and the rows of a scene list whose last column is prep.
 pub fn shoot_of(survey_text: Str, dates: Str, rows: Str) -> Shoot {
+  shoot_from(survey_text, dates, prep_header + rows)
+}
+
+// Takes a whole survey and a whole scene list.
+pub fn shoot_from(survey_text: Str, dates: Str, scene_list: Str) -> Shoot {
   shooting = Dates.read(dates) else panic("those are dates")
   sites = survey.read(survey_text, shooting.earliest()).map(((_, site)) => site)
-  list = scenes.read("scene,site,camera,light,minutes,prep\n{rows}", sites, wants_prep: true)
+  list = scenes.read(scene_list, sites, wants_prep: true)
   plans = sites.map(site => plan.for_site(site, scenes.shots_of(list), shooting))
   Shoot { plans, scenes: list }
 }
 
 // Takes hours from the start of the equinox, in UTC.
 pub fn hours(start: Int, end: Int) -> Period {
-  midnight = time.parse("{equinox}T00:00:00Z") else panic("that's a time")
+  midnight = at("{equinox}T00:00:00Z")
   Period { start: midnight + 1h * start, end: midnight + 1h * end }
 }
 
@@ -93,3 +109,8 @@ fn edge_height(left: Int, right: Int, gap: Int, turn: F64) -> F64 {
 pub fn between(text: Str, open: Str, close: Str) -> List<Text> {
   text.split_text(open).list()[1..].map(rest => Text(rest.cut_text(close).0))
 }
+
+// Takes the inside of a tag whose values are in single quotes.
+pub fn attribute(tag: Str, name: Str) -> Text { between(tag, " {name}='", "'")[0] }
+
+pub fn number(text: Str) -> F64 { text.to_float() else panic("that's a number") }

@@ -1,7 +1,5 @@
-import ./samples { LineEnd, first_date }
+import ./samples { LineEnd, first_date, header }
 import ./survey
-
-const header = "scene,site,camera,light,minutes\n"
 
 fn sites() -> List<Site> {
   text = """
@@ -131,10 +129,10 @@ test "a damaged list is read or refused, and never crashes" (position: u8, damag
   _ = complaint("{whole[..at]}{damage}{whole[at + 1..]}")
 }
 
-const prep_header = "scene,site,camera,light,minutes,Prep\n"
+const capital_header = "scene,site,camera,light,minutes,Prep\n"
 
 test "each row has its own prep, which is 0 if it's blank, missing or not wanted" {
-  text = prep_header + "1,Mill Yard,,side,5, 30\n1,Mill Yard,,side,5,\n2,Mill Yard,,side,5,0"
+  text = capital_header + "1,Mill Yard,,side,5, 30\n1,Mill Yard,,side,5,\n2,Mill Yard,,side,5,0"
   expect read(text, sites(), wants_prep: true).map(scene => scene.prep) == [30, 0, 0]
   expect read(text, sites()).map(scene => scene.prep) == [0, 0, 0]
   expect read(header + "1,Mill Yard,,side,5", sites(), wants_prep: true)[0].prep == 0
@@ -142,9 +140,12 @@ test "each row has its own prep, which is 0 if it's blank, missing or not wanted
 
 test "bad prep is a mistake only when prep is wanted" {
   (text, expected) = each<(Text, Str)>(
-    (prep_header + "1,Mill Yard,,side,5,-1", "2: prep has to be a whole number of minutes, 0 or"),
-    (prep_header + "\n1,Mill Yard,,side,5,1.5", "3: prep has to be"),
-    (prep_header + "1,Mill Yard,,side,5,dolly", "2: prep has to be"),
+    (
+      capital_header + "1,Mill Yard,,side,5,-1",
+      "2: prep has to be a whole number of minutes, 0 or",
+    ),
+    (capital_header + "\n1,Mill Yard,,side,5,1.5", "3: prep has to be"),
+    (capital_header + "1,Mill Yard,,side,5,dolly", "2: prep has to be"),
     ("\nprep;scene;site;camera;light;minutes;PREP", "2: two columns have the same name, `prep`"),
   )
   expect complaint(text, wants_prep: true).first_bytes(expected.size) == expected

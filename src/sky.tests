@@ -1,7 +1,7 @@
 import time
 import zone { LocalTime }
 import ./card
-import ./samples { between, plain_top, plan_of }
+import ./samples { attribute, between, number, plain_top, plan_of }
 
 fn plan_with(lines: Str, dates: Str = "2027-06-21") -> Plan {
   plan_of("position: 51.5, 0\ntime zone: UTC\n{lines}", dates)
@@ -76,10 +76,6 @@ fn Spot.is_at(self, bearing: Int, height: Int) -> Bool {
   turn = (@bearing - F64(bearing) / 100.0 + 180.0).floor_mod(360.0) - 180.0
   turn.abs() * (1.0 - @height / 90.0) < 0.1 and (@height - F64(height) / 100.0).abs() < 0.1
 }
-
-fn attribute(tag: Str, name: Str) -> Text { between(tag, " {name}='", "'")[0] }
-
-fn number(text: Str) -> F64 { text.to_float() else panic("not a number") }
 
 fn point_of(x: Str, y: Str) -> Point { Point { x: number(x), y: number(y) } }
 

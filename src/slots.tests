@@ -1,4 +1,4 @@
-import ./samples { Shoot, ringed_site, shoot_of }
+import ./samples { Shoot, pole, shoot_of, yard }
 import ./wording
 
 // Lists the first scene's slots on each date.
@@ -11,13 +11,6 @@ fn listed(shoot: Shoot, hours_text: Str, round: Interval = 1) -> List<Text> {
     times.join(", ")
   })
 }
-
-fn yard(permits: Str = "") -> Text {
-  ringed_site("Yard", "51.5, -0.1", "Europe/London", 20) + permits
-}
-
-// It's in shade at every minute of the southern summer.
-fn pole(zone: Str, permits: Str = "") -> Text { ringed_site("Pole", "-89, 0", zone, 60) + permits }
 
 test "a slot is the part of a window that leaves the scene and its prep inside the hours" {
   (prep, hours, expected) = each(
@@ -54,7 +47,7 @@ test "permits add together, and a site that has any is closed at other times" {
 }
 
 test "neither a scene nor its prep crosses midnight" {
-  shoot = shoot_of(pole("UTC"), "2027-12-20..2027-12-21", "1,Pole,East,shade,60,20")
+  shoot = shoot_of(pole(), "2027-12-20..2027-12-21", "1,Pole,East,shade,60,20")
   expect listed(shoot, "00:00-24:00") == ["East 00:20–24:00", "East 00:20–24:00"]
 }
 
@@ -71,11 +64,11 @@ test "hours go by the clocks, which may show a time twice or skip it" {
     ("Australia/Sydney", "2027-10-03", "02:30-04:00", "East 03:00 AEDT–04:00 AEDT"),
     ("Pacific/Apia", "2011-12-30", "00:00-24:00", ""),
   )
-  expect listed(shoot_of(pole(zone), date, "1,Pole,East,shade,5,"), hours) == [expected]
+  expect listed(shoot_of(pole(zone: zone), date, "1,Pole,East,shade,5,"), hours) == [expected]
 }
 
 test "a permit goes by the date that the clocks show, even once they've gone back to it" {
-  survey = pole("America/St_Johns", "permit: 2006-10-28, 23:15-23:45")
+  survey = pole(zone: "America/St_Johns") + "permit: 2006-10-28, 23:15-23:45"
   expect listed(shoot_of(survey, "2006-10-29", "1,Pole,East,shade,5,"), "00:00-24:00")
     == ["East 28 Oct 23:15 NST–28 Oct 23:45 NST"]
 }

@@ -1,6 +1,4 @@
-import time
-
-fn at(timestamp: Str) -> Moment { time.parse(timestamp) else panic("that's a timestamp") }
+import ./samples { at }
 
 test "the worked example in NREL's Solar Position Algorithm" {
   golden = Place { latitude: 39.742476, longitude: -105.1786 }

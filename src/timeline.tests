@@ -1,5 +1,5 @@
 import ./card
-import ./samples { between, hours, plan_of, wall }
+import ./samples { attribute, between, hours, number, plan_of, wall }
 import ./track { Spell }
 
 // Returns what the key calls a color, which is all that a reader has to go by.
@@ -10,20 +10,17 @@ fn meaning(fill: Str) -> Text {
 // Describes each block of a bar by its meaning, and by the pixels at which it starts and ends.
 fn blocks(bar: Str) -> List<Text> {
   between(bar, "<rect", "/>").map(rect => {
-    left = number(rect, "x")
-    right = left + number(rect, "width")
-    "{meaning(between(rect, " fill='", "'")[0])} {left.round()}–{right.round()}"
+    left = number(attribute(rect, "x"))
+    right = left + number(attribute(rect, "width"))
+    "{meaning(attribute(rect, "fill"))} {left.round()}–{right.round()}"
   })
-}
-
-fn number(tag: Str, name: Str) -> F64 {
-  between(tag, " {name}='", "'")[0].to_float() else panic("that's a number")
 }
 
 // Describes each label by its time and its pixel.
 fn labels(bar: Str) -> List<Text> {
-  between(bar, "<text", "</text>")
-    .map(label => { "{label.cut('>').1 else ""} at {number(label, "x").round()}" })
+  between(bar, "<text", "</text>").map(label => {
+    "{label.cut('>').1 else ""} at {number(attribute(label, "x")).round()}"
+  })
 }
 
 test "the key gives each sunlight, and the windows, a color of their own" {
@@ -59,7 +56,9 @@ test "a bar marks the part of each window that's in its day, below the sunlight"
     == ["direct sun 0–480", "usable window 0–40", "usable window 180–200", "usable window 460–480"]
 
   rects = between(drawn, "<rect", "/>")
-  expect rects[1..].all(rect => number(rect, "y") >= number(rects[0], "height"))
+  expect rects[1..].all(
+    rect => number(attribute(rect, "y")) >= number(attribute(rects[0], "height"))
+  )
 }
 
 test "a bar's labels follow the site's clock, even as it changes" {

@@ -1,20 +1,17 @@
-import time
+import ./samples { at, equinox, hours }
 import ./skyline { Reading }
-
-fn at(clock: Str) -> Moment {
-  time.parse("2027-03-20T{clock}:00Z") else panic("that's a time")
-}
 
 // On the equator at the equinox, the sun rises due east by 06:08 and climbs 15° an hour. This site
 // has a wall in the east, 30° high at its ends and 31.57° in its middle. Nothing else is measured.
 fn beside_a_wall() -> Track {
   var skyline = Skyline(45_00)
   for bearing in [70_00, 110_00] { _ = skyline.add(Reading { bearing, height: 30_00 }) }
-  day = Period { start: at("00:00"), end: at("00:00") + 24h }
-  Track(Place { latitude: 0.0, longitude: 0.0 }, skyline, day)
+  Track(Place { latitude: 0.0, longitude: 0.0 }, skyline, hours(0, 24))
 }
 
-fn period(start: Str, end: Str) -> Period { Period { start: at(start), end: at(end) } }
+fn period(start: Str, end: Str) -> Period {
+  Period { start: at("{equinox}T{start}:00Z"), end: at("{equinox}T{end}:00Z") }
+}
 
 test "the sun rises behind a wall, and clears it two hours later" {
   track = beside_a_wall()

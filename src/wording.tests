@@ -1,6 +1,5 @@
 import tzdata
-
-fn at(timestamp: Str) -> Moment { time.parse(timestamp) else panic("that's a timestamp") }
+import ./samples { at }
 
 fn day_of(zone: Zone, shown: Date) -> Period {
   next = shown.plus_days(1) else panic("that's long before the year 9999")
