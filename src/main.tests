@@ -1,7 +1,7 @@
 // These tests run the real main on a simulated machine.
 import csv
 import server/scenarios { CommandResult, check_all_or_nothing, read_file, run_command, write_file }
-import ./samples { ringed_site, yard }
+import ./samples { header, prep_header, ringed_site, yard }
 
 const london: Str = embed "../example/london.txt"
 const scene_list: Str = embed "../example/scenes.csv"
@@ -10,6 +10,13 @@ const options = "--scenes scenes.csv --dates 2027-06-14..2027-06-18,2027-06-21 -
 fn with_tool(scene: fn()) {
   files = [("london.txt", london), ("scenes.csv", scene_list)]
   scenarios.run(main, autostart: false, files: files.map(x => (x.0, x.1.bytes)), scene)
+}
+
+// Runs the command on one survey and a scene list.
+fn run_on(survey_text: Str, list: Str, dates_and_more: Str) -> CommandResult {
+  write_file("survey.txt", survey_text)
+  write_file("scenes.csv", list)
+  run_command("survey.txt --scenes scenes.csv --out cards --dates {dates_and_more}")
 }
 
 test "the example in the README" with scenarios {
@@ -180,13 +187,6 @@ test "names can't send control codes to the terminal" with scenarios {
   })
 }
 
-// Runs the command on one survey, and a scene list with one row.
-fn run_on(survey_text: Str, row: Str, dates: Str) -> CommandResult {
-  write_file("survey.txt", survey_text)
-  write_file("scenes.csv", "scene,site,camera,light,minutes\n{row}\n")
-  run_command("survey.txt --scenes scenes.csv --dates {dates} --out cards")
-}
-
 const depot = "site: Depot\nposition: 51.5, -0.1\ntime zone: Europe/London\ncamera: Wide, 180\n"
 
 test "a flat roof gives no sun until it's cleared in the middle, and no more shade" with scenarios {
@@ -197,7 +197,7 @@ test "a flat roof gives no sun until it's cleared in the middle, and no more sha
       ("2027-03-08", "behind", "1 window, up to 1 h 51 min"),
       ("2027-03-02", "shade", "2 windows, up to 3 h 11 min"),
     )
-    expect run_on(depot + roof, "1,Depot,Wide,{light},60", date)
+    expect run_on(depot + roof, header + "1,Depot,Wide,{light},60\n", date)
       == CommandResult { stdout: "Depot (depot.html)\n  1  Wide  {light} for 1 h  {verdict}\n" }
   })
 }
@@ -206,7 +206,8 @@ test "a site with two cameras that face the same way gets its card" with scenari
   with_tool(() => {
     lines = depot + "camera: Close, 180\nskyline: 158, 10\nskyline: 200, 30\n"
     stdout = "Depot (depot.html)\n  1  Wide  behind for 1 h  1 window, up to 1 h 33 min\n"
-    expect run_on(lines, "1,Depot,Wide,behind,60", "2027-03-02") == CommandResult { stdout }
+    expect run_on(lines, header + "1,Depot,Wide,behind,60\n", "2027-03-02")
+      == CommandResult { stdout }
   })
 }
 
@@ -220,7 +221,7 @@ const unmeasured_side =
 test "a longitude that lost its minus sign is a mistake, and no card is written" with scenarios {
   with_tool(() => {
     lot = site_at("Lot", "34.05, 118.24", "America/Los_Angeles")
-    expect run_on(lot, "1,Lot,Wide,side,60", "2027-06-14") == refusal(
+    expect run_on(lot, header + "1,Lot,Wide,side,60\n", "2027-06-14") == refusal(
       1,
       "survey.txt:3: America/Los_Angeles is more than 4 hours from the sun's time at longitude"
         + " 118.24 (west is negative)",
@@ -248,25 +249,18 @@ test "a wide zone, one across the date line and an Antarctic camp's are accepted
       + site_at("Camp", "-79.47, -112.09", "Pacific/Auckland")
     stdout = "Lot (lot.html)\n{unmeasured_side}\nKashgar (kashgar.html)\n  no scenes\n"
       + "\nAtoll (atoll.html)\n  no scenes\n\nCamp (camp.html)\n  no scenes\n"
-    expect run_on(sites, "1,Lot,Wide,side,60", "2027-06-14") == CommandResult { stdout }
+    expect run_on(sites, header + "1,Lot,Wide,side,60\n", "2027-06-14") == CommandResult { stdout }
   })
 }
 
 test "a zone is judged on the earliest date, and may be exactly 4 hours out" with scenarios {
   with_tool(() => {
     ship = site_at("Ship", "40, -60", "Europe/London")
-    summer = run_on(ship, "1,Ship,Wide,side,60", "2027-06-14")
+    summer = run_on(ship, header + "1,Ship,Wide,side,60\n", "2027-06-14")
     expect summer.exit_code == 1 and summer.stdout == "" and summer.stderr.contains("survey.txt:3:")
-    expect run_on(ship, "1,Ship,Wide,side,60", "2027-06-14,2027-01-14")
+    expect run_on(ship, header + "1,Ship,Wide,side,60\n", "2027-06-14,2027-01-14")
       == CommandResult { stdout: "Ship (ship.html)\n{unmeasured_side}" }
   })
-}
-
-// Runs the command on one survey, and a scene list whose last column is prep.
-fn run_with_prep(survey_text: Str, rows: Str, dates_and_more: Str) -> CommandResult {
-  write_file("survey.txt", survey_text)
-  write_file("scenes.csv", "scene,site,camera,light,minutes,prep\n{rows}")
-  run_command("survey.txt --scenes scenes.csv --out cards --dates {dates_and_more}")
 }
 
 // Returns the rows of the saved running order, after its header.
@@ -315,7 +309,7 @@ test "a running order is printed and saved, with each reason for leaving a scene
 
     """
   with_tool(() => {
-    expect run_with_prep(yard(), yard_scenes, "2027-06-14 --hours 06:30-19:00")
+    expect run_on(yard(), prep_header + yard_scenes, "2027-06-14 --hours 06:30-19:00")
       == CommandResult { stdout }
     expect saved_order() == """
       2027-06-14,06:30,06:40,07:10,4 Close-ups,Yard,West,shade,
@@ -349,11 +343,11 @@ test "the crew moves once, and has an hour for it unless it's given another time
 
     """
   with_tool(() => {
-    expect run_with_prep(yard() + park(), rows, "2027-06-14 --hours 07:00-19:00 --move 45")
+    expect run_on(yard() + park(), prep_header + rows, "2027-06-14 --hours 07:00-19:00 --move 45")
       == CommandResult { stdout }
-    expect run_with_prep(yard() + park(), rows, "2027-06-14 --hours 07:00-19:00")
+    expect run_on(yard() + park(), prep_header + rows, "2027-06-14 --hours 07:00-19:00")
       == CommandResult { stdout: stdout.replace("09:05–10:05", "09:20–10:20") }
-    expect run_with_prep(yard() + park(), rows, "2027-06-14 --hours 07:00-19:00 --move 0")
+    expect run_on(yard() + park(), prep_header + rows, "2027-06-14 --hours 07:00-19:00 --move 0")
       == CommandResult { stdout: stdout.replace("09:05–10:05", "08:20–09:20") }
   })
 }
@@ -385,8 +379,11 @@ test "a site with permits is booked first, and only inside them" with scenarios 
 
     """
   with_tool(() => {
-    expect run_with_prep(yard() + park(permits), rows, "2027-06-14..2027-06-16 --hours 07:00-19:00")
-      == CommandResult { stdout }
+    expect run_on(
+      yard() + park(permits),
+      prep_header + rows,
+      "2027-06-14..2027-06-16 --hours 07:00-19:00",
+    ) == CommandResult { stdout }
   })
 }
 
@@ -421,7 +418,7 @@ test "a date holds ten scenes, and its times name their zone if the clocks chang
 
     """
   with_tool(() => {
-    expect run_with_prep(park(), rows, "2027-03-28..2027-03-29 --hours 12:00-19:00")
+    expect run_on(park(), prep_header + rows, "2027-03-28..2027-03-29 --hours 12:00-19:00")
       == CommandResult { stdout }
     expect saved_order()
       .starts_with("2027-03-28,12:00 BST,12:05 BST,12:15 BST,1,Park,South,behind,\n")
@@ -448,7 +445,7 @@ test "under the midnight sun, a booking can end at 24:00 but not pass it" with s
 
     """
   with_tool(() => {
-    expect run_with_prep(fjord, rows, "2027-06-14..2027-06-15 --hours 00:00-24:00")
+    expect run_on(fjord, prep_header + rows, "2027-06-14..2027-06-15 --hours 00:00-24:00")
       == CommandResult { stdout }
     expect saved_order().starts_with("2027-06-14,22:00,22:30,24:00,2,Fjord,North,behind,\n")
   })
@@ -460,7 +457,7 @@ test "the running order has its heading and its file even with no bookings" with
       ("", "", ""),
       ("1,Park,,side,999,", "\nLeft out\n  1  no window\n", ",,,,1,Park,,side,no window\n"),
     )
-    ran = run_with_prep(park(), rows, "2027-06-14 --hours 07:00-19:00")
+    ran = run_on(park(), prep_header + rows, "2027-06-14 --hours 07:00-19:00")
     expect ran.exit_code == 0 and saved_order() == saved
     expect ran.stdout.ends_with("\n\nRunning order (running-order.csv)\n{printed}")
   })
@@ -483,13 +480,14 @@ test "--round moves the bookings everywhere, and --round 1 changes nothing" with
     """
   command = "2027-06-14 --hours 06:30-17:30"
   with_tool(() => {
-    expect run_with_prep(yard(), rows, command) == CommandResult { stdout }
+    expect run_on(yard(), prep_header + rows, command) == CommandResult { stdout }
     (plain_card, plain_order) = (card_called("yard"), saved_order())
-    expect run_with_prep(yard(), rows, "{command} --round 1") == CommandResult { stdout }
+    expect run_on(yard(), prep_header + rows, "{command} --round 1") == CommandResult { stdout }
     expect card_called("yard") == plain_card and saved_order() == plain_order
 
     rounded = stdout.replace("07:27–08:17", "07:30–08:20").replace("14:47–16:47", "15:00–17:00")
-    expect run_with_prep(yard(), rows, "{command} --round 15") == CommandResult { stdout: rounded }
+    expect run_on(yard(), prep_header + rows, "{command} --round 15")
+      == CommandResult { stdout: rounded }
     expect saved_order() == """
       2027-06-14,06:30,06:30,06:45,1 Close-ups,Yard,West,shade,
       2027-06-14,07:20,07:30,08:20,2 Letter,Yard,East,behind,
@@ -521,9 +519,9 @@ test "only the start is rounded, and not the call or the end" with scenarios {
 
     """
   with_tool(() => {
-    expect run_with_prep(
+    expect run_on(
       yard() + park(),
-      rows,
+      prep_header + rows,
       "2027-06-14 --hours 07:00-19:00 --move 45 --round 5",
     ) == CommandResult { stdout }
     expect saved_order().starts_with("2027-06-14,07:03,07:15,08:15,2,")
@@ -545,7 +543,7 @@ test "a time is round by the site's clocks, and not by UTC" with scenarios {
 
     """
   with_tool(() => {
-    expect run_with_prep(square, rows, "2027-03-10 --hours 06:00-19:00 --round 30")
+    expect run_on(square, prep_header + rows, "2027-03-10 --hours 06:00-19:00 --round 30")
       == CommandResult { stdout }
   })
 }
@@ -571,8 +569,11 @@ test "--round works with permits, blank cameras and scenes that are left out" wi
 
     """
   with_tool(() => {
-    expect run_with_prep(sites, rows, "2027-06-14..2027-06-15 --hours 07:00-19:00 --round 60")
-      == CommandResult { stdout }
+    expect run_on(
+      sites,
+      prep_header + rows,
+      "2027-06-14..2027-06-15 --hours 07:00-19:00 --round 60",
+    ) == CommandResult { stdout }
   })
 }
 
@@ -583,7 +584,7 @@ test "a scene is left out if a round start would take it past its light" with sc
   )
   command = "2027-06-14 --hours 00:00-24:00 --round {round}"
   with_tool(() => {
-    expect run_with_prep(yard(), "1,Yard,East,behind,228,", command).exit_code == 0
+    expect run_on(yard(), prep_header + "1,Yard,East,behind,228,", command).exit_code == 0
     expect saved_order() == expected
   })
 }
@@ -620,7 +621,7 @@ test "a scene that only --round keeps out says so everywhere, and the rest keep 
 
     """
   with_tool(() => {
-    expect run_on_files(yard(), list, "2027-06-14 --hours 06:30-17:30 --round 15")
+    expect run_on(yard(), list, "2027-06-14 --hours 06:30-17:30 --round 15")
       == CommandResult { stdout }
     expect saved_order().contains("\n,,,,1 Letter,Yard,,behind,no round start\n")
     expect card_called("yard").contains("1 Letter: no round start")
@@ -634,7 +635,7 @@ test "--round takes only its seven values, and needs --hours" with scenarios {
       ("--hours 06:30-17:30 --round {each("7.5", "15m", "")}", "--round"),
       ("--round {each(1, 15)}", "--round needs --hours"),
     )
-    ran = run_with_prep(yard(), "1,Yard,West,shade,15,", "2027-06-14 {more}")
+    ran = run_on(yard(), prep_header + "1,Yard,West,shade,15,", "2027-06-14 {more}")
     expect ran.exit_code == 2 and ran.stdout == ""
     expect ran.stderr.contains("--round") and ran.stderr.contains(message)
     expect read_file("cards/yard.html") is none and read_file("cards/running-order.csv") is none
@@ -652,7 +653,7 @@ test "bad hours, moves, permits and prep are refused, and nothing is written" wi
       ("permit: 2027-06-14, 17:00-09:00\n", "", "", 1, "survey.txt:4:"),
       ("", "-5", "--hours 07:00-19:00", 1, "scenes.csv:2:"),
     )
-    ran = run_with_prep(park(permit), "1,Park,South,side,60,{prep}", "2027-06-14 {more}")
+    ran = run_on(park(permit), prep_header + "1,Park,South,side,60,{prep}", "2027-06-14 {more}")
     expect ran.exit_code == exit_code and ran.stdout == "" and ran.stderr.contains(message)
     expect read_file("cards/park.html") is none and read_file("cards/running-order.csv") is none
   })
@@ -660,10 +661,10 @@ test "bad hours, moves, permits and prep are refused, and nothing is written" wi
 
 test "without --hours, permits and prep change nothing, and no order is saved" with scenarios {
   with_tool(() => {
-    plain = run_on(park(), "1,Park,South,side,60", "2027-06-14")
+    plain = run_on(park(), header + "1,Park,South,side,60\n", "2027-06-14")
     plain_card = card_called("park")
     permitted = park("permit: 2027-01-01, 09:00-10:00\n")
-    expect run_with_prep(permitted, "1,Park,South,side,60,dolly", "2027-06-14") == plain
+    expect run_on(permitted, prep_header + "1,Park,South,side,60,dolly", "2027-06-14") == plain
     expect card_called("park") == plain_card and read_file("cards/running-order.csv") is none
   })
 }
@@ -673,15 +674,18 @@ test "--hours is refused if two sites have different clocks, and both have scene
     yard() + park() + ringed_site("Quay", "48.85, 2.35", "Europe/Paris", 5, "camera: South, 180\n")
   rows = "1,Park,South,side,60,\n2,Quay,South,side,60,\n"
   with_tool(() => {
-    expect run_with_prep(sites, rows, "2027-06-14 --hours 07:00-19:00") == refusal(
+    expect run_on(sites, prep_header + rows, "2027-06-14 --hours 07:00-19:00") == refusal(
       2,
       "--hours needs one clock, but Park and Quay have different clocks during the shooting dates",
     )
     expect read_file("cards/yard.html") is none
-    expect run_with_prep(sites, rows, "2027-06-14").exit_code == 0
+    expect run_on(sites, prep_header + rows, "2027-06-14").exit_code == 0
 
-    expect run_with_prep(sites, "2,Quay,South,side,60,", "2027-06-14 --hours 08:00-19:00").exit_code
-      == 0
+    expect run_on(
+      sites,
+      prep_header + "2,Quay,South,side,60,",
+      "2027-06-14 --hours 08:00-19:00",
+    ).exit_code == 0
     expect saved_order() == "2027-06-14,08:00,08:00,09:00,2,Quay,South,side,\n"
   })
 }
@@ -714,9 +718,9 @@ test "a running order that can't be saved exits with 3" with scenarios {
 test "whatever fails, the running order is the old one or the new one" with scenarios {
   with_tool(() => {
     // After this run the card stays the same, so the running order is the only file that changes.
-    expect run_with_prep(
+    expect run_on(
       park(),
-      "1,Park,South,side,60,",
+      prep_header + "1,Park,South,side,60,",
       "2027-06-14 --hours 07:00-19:00",
     ).exit_code == 0
     write_file("cards/running-order.csv", "the old order")
@@ -730,18 +734,11 @@ test "names can't add cells or formulas to the running order, or control codes" 
   rows =
     "\"4, \"\"the row\"\"\",Park,,side,60,\n=1+1\u{1b}[2J,Park,,side,60,\n@\u{1b},Park,,side,999,"
   with_tool(() => {
-    ran = run_with_prep(park(), rows, "2027-06-14 --hours 07:00-19:00")
+    ran = run_on(park(), prep_header + rows, "2027-06-14 --hours 07:00-19:00")
     expect ran.exit_code == 0 and not ran.stdout.contains("\u{1b}")
     expect csv.rows(saved_order(), ',').map(row => (row.size, row[4]))
       == [(9, "4, \"the row\""), (9, "'=1+1\u{1b}[2J"), (9, "'@\u{1b}")]
   })
-}
-
-// Runs the command on one survey and a whole scene list.
-fn run_on_files(survey_text: Str, list: Str, dates_and_more: Str) -> CommandResult {
-  write_file("survey.txt", survey_text)
-  write_file("scenes.csv", list)
-  run_command("survey.txt --scenes scenes.csv --out cards --dates {dates_and_more}")
 }
 
 // Takes the line break that comes before the tower's reading.
@@ -754,7 +751,7 @@ const unusual_break = "this line has an unusual line break (type it again, with 
 
 test "a comment with an unusual line break doesn't swallow the next reading" with scenarios {
   with_tool(() => {
-    expect run_on(tower(each("\u{2028}", "\r")), "a,S,c,behind,180", "2027-06-14")
+    expect run_on(tower(each("\u{2028}", "\r")), header + "a,S,c,behind,180\n", "2027-06-14")
       == refusal(1, "survey.txt:8: {unusual_break}")
     expect read_file("cards/s.html") is none
   })
@@ -763,8 +760,7 @@ test "a comment with an unusual line break doesn't swallow the next reading" wit
 test "a header with an unusual line break doesn't swallow the scenes" with scenarios {
   with_tool(() => {
     list = "scene,site,camera,light,minutes,notes\u{2028}a,S,c,behind,180,wet\u{2028}"
-    expect run_on_files(tower("\n"), list, "2027-06-14")
-      == refusal(1, "scenes.csv:1: {unusual_break}")
+    expect run_on(tower("\n"), list, "2027-06-14") == refusal(1, "scenes.csv:1: {unusual_break}")
     expect read_file("cards/s.html") is none
   })
 }
@@ -785,8 +781,7 @@ test "ditto marks are a mistake, and don't lose a scene or change one" with scen
     ),
   )
   with_tool(() => {
-    expect run_on_files(yard(), list, "2027-06-14 {more}")
-      == refusal(1, "scenes.csv:3: {ditto_mark}")
+    expect run_on(yard(), list, "2027-06-14 {more}") == refusal(1, "scenes.csv:3: {ditto_mark}")
     expect read_file("cards/yard.html") is none and read_file("cards/running-order.csv") is none
   })
 }
@@ -805,7 +800,7 @@ test "a note of several lines, or one with a quote in it, is just a note" with s
 
     """
   with_tool(() => {
-    expect run_on_files(tower("\n").replace("\n", "\r\n"), list, "2027-06-14 --hours 07:00-21:00")
+    expect run_on(tower("\n").replace("\n", "\r\n"), list, "2027-06-14 --hours 07:00-21:00")
       == CommandResult { stdout }
   })
 }
@@ -814,7 +809,7 @@ test "a site with gaps and no scenes gets a card with its signs" with scenarios 
   lines = "site: S\nposition: 51.5, -0.1\ntime zone: Europe/London\n"
     + "skyline: 120, 5\nskyline: 150, 5\nskyline: 210, 5\nskyline: 240, 5\n"
   with_tool(() => {
-    expect run_on_files(lines, "scene,site,camera,light,minutes,prep (min)\n", "2027-04-15")
+    expect run_on(lines, "scene,site,camera,light,minutes,prep (min)\n", "2027-04-15")
       == CommandResult { stdout: "S (s.html)\n  no scenes\n" }
     expect card_called("s").count(">unknown</text>") == 4
   })
@@ -824,12 +819,12 @@ test "a prep column with a longer name is a mistake, and no scene loses its prep
   list = "scene,site,camera,light,minutes,Prep (min)\n"
     + "1,Yard,West,behind,60,45\n2,Yard,West,behind,60,45\n"
   with_tool(() => {
-    expect run_on_files(yard(), list, "2027-06-14 --hours 07:00-19:00") == refusal(
+    expect run_on(yard(), list, "2027-06-14 --hours 07:00-19:00") == refusal(
       1,
       "scenes.csv:1: the column `Prep (min)` isn't read as prep (call it `prep`, or add a `prep`"
         + " column)",
     )
     expect read_file("cards/yard.html") is none and read_file("cards/running-order.csv") is none
-    expect run_on_files(yard(), list, "2027-06-14").exit_code == 0
+    expect run_on(yard(), list, "2027-06-14").exit_code == 0
   })
 }
