@@ -1,7 +1,7 @@
 // Runs the real main on a simulated machine. This file has the ordinary runs that write cards, and
 // the helpers that main_order.tests, main_refusals.tests and main_saving.tests share.
 import server/scenarios { CommandResult, read_file, run_command, write_file }
-import ./samples { header, prep_header, ringed_site }
+import ./samples { header, prep_header, ringed_site, yard }
 
 pub const london: Str = embed "../example/london.txt"
 pub const scene_list: Str = embed "../example/scenes.csv"
@@ -83,6 +83,31 @@ test "a card has its own site's windows, and says why a scene has none" with sce
     expect ridge.contains("no window: the light is certain for only 18 min")
     expect ridge.contains("<small>unknown</small>")
     expect ridge.contains("unknown clockwise from 210° to 20°.")
+  })
+}
+
+test "two surveys and a spreadsheet's export are read in their authors' own spelling"
+    with scenarios {
+  var quay = "Site: Quay\nposition: -33.87°, 151.21°\ntime zone: Australia/Sydney\n"
+    + "declination: 12.5\nmax gap: 60\ncamera: Steps, 60\ncamera: Ferry, 170\n"
+  for bearing in 0..360 by 60 { quay.add("skyline: {bearing}, 10\n") }
+
+  list = "\u{feff}Minutes;Scene;Cast;Light; Site ;Camera\r\n;;;;;\r\n"
+    + "30;\"4; the row\";Ann;Backlight; quay ;STEPS\r\n20;5;;back;Quay;Ferry\r\n"
+    + "45;6;Ann, Bo;Open Shade;YARD;west\r\n60;7;;sidelight;Quay;Steps\r\n"
+  stdout = """
+    Yard (yard.html)
+      6  West  shade for 45 min  4 windows, up to 2 h 8 min
+
+    Quay (quay.html)
+      4; the row  Steps  behind for 30 min  2 windows, up to 3 h 48 min
+      5           Ferry  behind for 20 min  no window: this light never comes on these dates
+      7           Steps  side for 1 h       2 windows, up to 4 h 24 min
+
+    """
+  with_tool(() => {
+    write_file("quay.txt", quay)
+    expect run_on(yard(), list, "2027-09-16,2027-09-19 quay.txt") == CommandResult { stdout }
   })
 }
 

@@ -181,6 +181,29 @@ test "under the midnight sun, a booking can end at 24:00 but not pass it" with s
   })
 }
 
+test "prep that would cross midnight is outside the hours, and a repeated row is another scene"
+    with scenarios {
+  rows = "1,Yard,East,behind,228,448\n2,Yard,West,behind,60,10\n2,Yard,West,behind,60,10\n"
+  stdout = """
+    Yard (yard.html)
+      1  East  behind for 3 h 48 min  1 window, up to 3 h 48 min
+      2  West  behind for 1 h         1 window, up to 3 h 48 min
+      2  West  behind for 1 h         1 window, up to 3 h 48 min
+
+    Running order (running-order.csv)
+      2027-06-14  14:47–15:47  2  Yard  West
+      2027-06-14  15:57–16:57  2  Yard  West
+
+    Left out
+      1  outside the hours or permits
+
+    """
+  with_tool(() => {
+    expect run_on(yard(), prep_header + rows, "2027-06-14 --hours 00:00-24:00")
+      == CommandResult { stdout }
+  })
+}
+
 test "the running order has its heading and its file even with no bookings" with scenarios {
   with_tool(() => {
     (rows, printed, saved) = each(
@@ -274,6 +297,30 @@ test "a time is round by the site's clocks, and not by UTC" with scenarios {
     """
   with_tool(() => {
     expect run_on(square, prep_header + rows, "2027-03-10 --hours 06:00-19:00 --round 30")
+      == CommandResult { stdout }
+  })
+}
+
+test "an hour that the clocks show twice is inside the hours, and round, both times"
+    with scenarios {
+  hut = ringed_site("Pole", "-89, 0", "Europe/London", 60, "camera: Hut, 0\n")
+  rows = "1,Pole,Hut,shade,40,10\n2,Pole,Hut,shade,40,10\n3,Pole,Hut,shade,40,10\n"
+  stdout = """
+    Pole (pole.html)
+      1  Hut  shade for 40 min  1 window, up to 25 h
+      2  Hut  shade for 40 min  1 window, up to 25 h
+      3  Hut  shade for 40 min  1 window, up to 25 h
+
+    Running order (running-order.csv)
+      2027-10-31  01:15 BST–01:55 BST  1  Pole  Hut
+      2027-10-31  01:15 GMT–01:55 GMT  2  Pole  Hut
+
+    Left out
+      3  no room
+
+    """
+  with_tool(() => {
+    expect run_on(hut, prep_header + rows, "2027-10-31 --hours 01:00-02:00 --round 15")
       == CommandResult { stdout }
   })
 }

@@ -90,6 +90,21 @@ test "a mistake is reported with its file and line" with scenarios {
   })
 }
 
+test "a name that differs only in its punctuation would share a card, and is a mistake"
+    with scenarios {
+  with_tool(() => {
+    write_file(
+      "more.txt",
+      "# A second visit\nsite: YARD!\nposition: 51.5, -0.1\ntime zone: Europe/London\n",
+    )
+    expect run_on(yard(), header, "2027-06-14 more.txt") == refusal(
+      1,
+      "more.txt:2: YARD! needs another name, since an earlier site's card is yard.html too",
+    )
+    expect read_file("cards/yard.html") is none
+  })
+}
+
 test "a mistake on the last line of any file leaves the old cards as they were" with scenarios {
   with_tool(() => {
     write_file("cards/mill-yard.html", "the old card")
@@ -155,9 +170,11 @@ test "a comment with an unusual line break doesn't swallow the next reading" wit
 
 test "a header with an unusual line break doesn't swallow the scenes" with scenarios {
   with_tool(() => {
-    list = "scene,site,camera,light,minutes,notes\u{2028}a,S,c,behind,180,wet\u{2028}"
-    expect run_on(tower("\n"), list, "2027-06-14") == refusal(1, "scenes.csv:1: {unusual_break}")
-    expect read_file("cards/s.html") is none
+    (survey_text, row) =
+      each((tower("\n"), "a,S,c,behind,180,wet"), (yard(), "1,Yard,West,behind,30,wet"))
+    list = "scene,site,camera,light,minutes,notes\u{2028}{row}\u{2028}"
+    expect run_on(survey_text, list, "2027-06-14") == refusal(1, "scenes.csv:1: {unusual_break}")
+    expect read_file("cards/s.html") is none and read_file("cards/yard.html") is none
   })
 }
 
@@ -179,6 +196,24 @@ test "ditto marks are a mistake, and don't lose a scene or change one" with scen
   with_tool(() => {
     expect run_on(yard(), list, "2027-06-14 {more}") == refusal(1, "scenes.csv:3: {ditto_mark}")
     expect read_file("cards/yard.html") is none and read_file("cards/running-order.csv") is none
+  })
+}
+
+test "a mistake above a ditto mark comes first, and a ditto mark can open the header"
+    with scenarios {
+  (list, message) = each<(Text, Text)>(
+    (
+      header + "1,Yrad,West,behind,30\n2,\",West,behind,30\n3,\",West,behind,30\n",
+      "scenes.csv:2: no survey has a site called `Yrad`",
+    ),
+    (
+      "\";scene;site;camera;light;minutes\nwet;1;Yard;West;behind;30\n",
+      "scenes.csv:1: {ditto_mark}",
+    ),
+  )
+  with_tool(() => {
+    expect run_on(yard(), list, "2027-06-14") == refusal(1, message)
+    expect read_file("cards/yard.html") is none
   })
 }
 

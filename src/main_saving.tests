@@ -4,7 +4,7 @@ import server/scenarios { check_all_or_nothing, read_file, run_command, write_fi
 import ./main {
   card_called, london, options, park, refusal, run_on, saved_order, scene_list, with_tool,
 }
-import ./samples { prep_header }
+import ./samples { header, prep_header, yard }
 
 // Which files are replaced.
 
@@ -27,6 +27,16 @@ test "a survey that has its card's name isn't replaced by the card" with scenari
     expect read_file("cards/mill-yard.html") == london
     expect ran
       == refusal(2, "the card for Mill Yard would replace cards/mill-yard.html, which is an input")
+  })
+}
+
+test "a survey is spared even if its card is the only one to be written" with scenarios {
+  with_tool(() => {
+    write_file("cards/yard.html", yard())
+    write_file("scenes.csv", header + "1,Yard,West,behind,30\n")
+    expect run_command("cards/yard.html --scenes scenes.csv --dates 2027-06-14 --out cards")
+      == refusal(2, "the card for Yard would replace cards/yard.html, which is an input")
+    expect read_file("cards/yard.html") == yard()
   })
 }
 
