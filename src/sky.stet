@@ -36,8 +36,8 @@ const marker_radius = 9
 const hour_radius = 10
 
 const sky_color = "#fff8e1"
-const sun_color = "#c75b00"
-const camera_color = "#14579c"
+pub const sun_color = "#c75b00"
+pub const camera_color = "#14579c"
 const compass_points: [Str; 8] = ["N", "NE", "E", "SE", "S", "SW", "W", "NW"]
 
 // The noon sun is near the middle, in either hemisphere.

@@ -1,7 +1,32 @@
 import time
 import zone { LocalTime }
-import ./card
-import ./samples { attribute, between, number, plain_top, plan_of }
+import ./diagram_reader { Diagram, Room, Spot, color_at, diagrams_of, positions_in }
+import ./samples { attribute, between, plain_top, plan_of }
+
+const london = "position: 51.5, 0\ntime zone: Europe/London\n"
+const sydney = "position: -33.87, 151.21\ntime zone: Australia/Sydney\n"
+const svalbard = "position: 78.2, 15.6\ntime zone: Arctic/Longyearbyen\n"
+
+type DayOfYear = Int where 0 <= it < 365
+type Degrees = Int where 0 <= it < 360
+
+fn date_in_2027(day: DayOfYear) -> Text {
+  new_year = time.Date.parse("2027-01-01") else panic("that's a date")
+  "{time.Date.from_day_number(new_year.day_number() + day)}"
+}
+
+fn cameras_at(bearings: [Int]) -> Text {
+  var lines = ""
+  for index, bearing in bearings {
+    lines.add("camera: C{index}, {angles.to_degrees(angles.bearing_of(bearing))}\n")
+  }
+
+  lines
+}
+
+fn readings_at(bearings: [Int]) -> Text {
+  bearings.map(bearing => "skyline: {bearing}, 5\n").join("")
+}
 
 fn plan_with(lines: Str, dates: Str = "2027-06-21") -> Plan {
   plan_of("position: 51.5, 0\ntime zone: UTC\n{lines}", dates)
@@ -39,82 +64,18 @@ test "the paths that are drawn are the outermost ones" {
   expect outermost_days(plan_with("")).size == 1
 }
 
-// The rest reads the diagrams on a finished card, and works back from the page to the sky.
-
-data Diagram { view: View, svg: Text }
-
-// A place in the sky, in degrees.
-data Spot { bearing: F64, height: F64 }
-
-const london = "position: 51.5, 0\ntime zone: Europe/London\n"
-const sydney = "position: -33.87, 151.21\ntime zone: Australia/Sydney\n"
-const svalbard = "position: 78.2, 15.6\ntime zone: Arctic/Longyearbyen\n"
-
-// The panorama starts at north, or at south in the southern hemisphere.
-fn diagrams_of(plan: Plan) -> List<Diagram> {
-  svgs = between(card.page(plan).text(), "<svg", "</svg>").filter(svg => svg.contains(`role="img"`))
-  left_edge = if plan.site.place.latitude < 0.0 { 180_00 } else { 0 }
-  [Diagram { view: :panorama(left_edge), svg: svgs[0] }, Diagram { view: :overhead, svg: svgs[1] }]
-}
-
-fn Diagram.spot(self, at: Point) -> Spot {
-  match @view {
-    :panorama(edge) => Spot {
-      bearing: F64(edge / 100) + (at.x - 35.0) / 2.5,
-      height: (285.0 - at.y) / 3.0,
-    }
-    :overhead => Spot {
-      bearing: (at.x - 240.0).atan2(240.0 - at.y).to_degrees(),
-      height: 90.0 - (at.x - 240.0).hypot(at.y - 240.0) / 2.2,
-    }
-  }
-}
-
-// The page has tenths of a pixel, which are a few hundredths of a degree. On the map, bearings
-// crowd together toward the center.
-fn Spot.is_at(self, bearing: Int, height: Int) -> Bool {
-  turn = (@bearing - F64(bearing) / 100.0 + 180.0).floor_mod(360.0) - 180.0
-  turn.abs() * (1.0 - @height / 90.0) < 0.1 and (@height - F64(height) / 100.0).abs() < 0.1
-}
-
-fn point_of(x: Str, y: Str) -> Point { Point { x: number(x), y: number(y) } }
-
-fn points_in(text: Str) -> List<Point> {
-  text.replace("M", " ").replace("L", " ").words().map(pair => {
-    (x, y) = pair.cut(',')
-    point_of(x, y else "")
-  })
-}
-
-// Returns the words that are written in this color, and where each is centered.
-fn Diagram.labels(self, fill: Str) -> List<(Text, Spot)> {
-  between(@svg, "<text", "</text>").filter(tag => attribute(tag, "fill") == fill).map(tag => {
-    at = point_of(attribute(tag, "x"), attribute(tag, "y"))
-    (Text(tag.cut('>').1 else ""), @spot(Point { ..at, y: at.y - 4.0 }))
-  })
-}
-
-fn Diagram.dots(self, fill: Str) -> List<Spot> {
-  @circles(fill).map(circle => @spot(circle.center))
-}
-
-// Whether a line has a corner or an end at this place in the sky.
-fn Diagram.has_line(self, bearing: Int, height: Int) -> Bool {
-  between(@svg, "<polyline", "/>").any(tag => {
-    points_in(attribute(tag, "points")).any(point => @spot(point).is_at(bearing, height))
-  })
-}
+// The rest reads the diagrams back from finished cards.
 
 test "the compass points and the heights are labeled where they are" {
   for diagram in diagrams_of(plan_of(each(london, sydney))) {
     labels = diagram.labels(ink)
     for index, name in ["N", "NE", "E", "SE", "S", "SW", "W", "NW"] {
-      text: Text = if diagram.view is :overhead { name } else { "{name} {45 * index}°" }
+      text: Text = if diagram.kind is :overhead { name } else { "{name} {45 * index}°" }
       expect labels.any(((shown, spot)) => shown == text and spot.is_at(45_00 * index, -13_00))
     }
 
     for height in [30, 60] {
-      expect diagram.has_line(diagram.view.seam(), height * 100)
+      expect diagram.has_line(if diagram.kind is :panorama(edge) { edge } else { 0 }, height * 100)
       expect labels.any(
         ((shown, spot)) => shown == "{height}°" and spot.height.round() == F64(height)
       )
@@ -139,6 +100,8 @@ test "each reading and each camera is drawn at its own bearing" {
   }
 }
 
+// The sun's paths and hours.
+
 test "a path follows the sun for as long as it's up, and December's is the dashed one" {
   plan = plan_of(each(london, sydney, svalbard), "2027-06-21,2027-12-21")
   for diagram in diagrams_of(plan) {
@@ -147,7 +110,7 @@ test "a path follows the sun for as long as it's up, and December's is the dashe
     for index, day in plan.days {
       suns = List.filled_by(481, i => sun.position(plan.site.place, day.period.start + 3m * i))
       risen = suns.filter(position => position.height >= 0)
-      drawn = points_in(attribute(paths[index], "d"))
+      drawn = positions_in(attribute(paths[index], "d"))
       expect drawn.size == risen.size
       for i, point in drawn {
         expect diagram.spot(point).is_at(risen[i].bearing, risen[i].height)
@@ -231,8 +194,6 @@ test "however the clocks change, each number is where the sun is at that hour" {
   expect count >= 2 * 23
 }
 
-type DayOfYear = Int where 0 <= it < 365
-
 test "a filled circle has an hour of the solid path's date, and an open one of the dashed's" (
   first: DayOfYear,
   second: DayOfYear,
@@ -259,23 +220,7 @@ test "both paths have their hours, unless one's would cover the other's" {
   }
 }
 
-// Returns the color of the uppermost area that a point is in.
-fn color_at(areas: [(List<Point>, Text)], at: Point) -> Text? {
-  found = areas.last_where(((outline, _)) => {
-    var is_inside = false
-    for i, a in outline {
-      b = outline[(i + 1) % outline.size]
-      is_level = (a.y > at.y) != (b.y > at.y)
-      if is_level and at.x < a.x + (b.x - a.x) * (at.y - a.y) / (b.y - a.y) {
-        is_inside = not is_inside
-      }
-    }
-
-    is_inside
-  })
-
-  found.map(((_, fill)) => fill)
-}
+// The sky's colors.
 
 type Sector = Int where 0 <= it < 12
 type Level = Int where -1 <= it <= 4
@@ -290,13 +235,10 @@ test "all over the sky, the color is what the readings on either side say" (
   lines = heights.map((bearing, height) => "skyline: {bearing}, {height}\n").join("")
   plan = plan_of("{if is_south { sydney } else { london }}max gap: {15 * max_gap}\n{lines}")
   for diagram in diagrams_of(plan) {
-    areas = between(diagram.svg, "<polygon", "/>").map(tag => {
-      (points_in(attribute(tag, "points")), attribute(tag, "fill"))
-    })
-
+    areas = diagram.areas()
     for bearing in 5..360 by 10 {
       for height in 5..90 by 20 {
-        expect color_at(areas, diagram.view.point(bearing * 100, height * 100))
+        expect color_at(areas, diagram.position(bearing * 100, height * 100))
           == plain_color(heights, 15 * max_gap, bearing, height)
       }
     }
@@ -317,96 +259,21 @@ fn plain_color(heights: Map<Int, Int>, max_gap: Int, bearing: Int, height: Int) 
 
 test "a flat roof is too close to call from its corners' height up to its top" {
   for diagram in diagrams_of(plan_of(each(london, sydney) + "skyline: 158, 30\nskyline: 202, 30")) {
-    bands = between(diagram.svg, "<polygon", "/>").filter(tag => tag.contains(color(:uncertain)))
-    corners = bands.flat_map(tag => points_in(attribute(tag, "points")))
+    bands = diagram.areas().filter(((_, fill)) => fill == color(:uncertain))
+    corners = bands.flat_map(((outline, _)) => outline)
     for (bearing, height) in [(158_00, 30_00), (158_00, 31_92), (202_00, 30_00), (202_00, 31_92)] {
       expect corners.any(corner => diagram.spot(corner).is_at(bearing, height))
     }
   }
 }
 
-test "each wide gap has a sign in its middle" {
-  lines = "skyline: 10, 5\nskyline: 50, 5\nskyline: 200, 5\nskyline: 230, 5"
-
-  // In midwinter, the sun is too low to be in their way.
-  (place, date) = each((london, "2027-12-21"), (sydney, "2027-06-21"))
-  for diagram in diagrams_of(plan_of(place + lines, date)) {
-    signs = diagram.labels("#fff").filter(((shown, _)) => shown == "unknown")
-    expect signs.size == 2 and signs[0].1.is_at(125_00, 48_00) and signs[1].1.is_at(300_00, 48_00)
-  }
-
-  // At the equinox, Sydney's sun passes over one of those places.
-  check_signs(plan_of(place + lines))
-}
-
-// The room that a shape takes on the page. A circle's has no width or height but its radius.
-data Room { center: Point, half_width: F64 = 0.0, half_height: F64 = 0.0, radius: F64 = 0.0 }
-
-fn Room.overlaps(self, other: Room) -> Bool {
-  across = (@center.x - other.center.x).abs() - @half_width - other.half_width
-  down = (@center.y - other.center.y).abs() - @half_height - other.half_height
-  distance = across.max_ignoring_nan(0.0).hypot(down.max_ignoring_nan(0.0))
-  (across < 0.0 and down < 0.0) or distance < @radius + other.radius
-}
-
-fn Diagram.circles(self, fill: Str) -> List<Room> {
-  between(@svg, "<circle", "/>").filter(tag => attribute(tag, "fill") == fill).map(tag => Room {
-    center: point_of(attribute(tag, "cx"), attribute(tag, "cy")),
-    radius: number(attribute(tag, "r")),
-  })
-}
-
-fn Diagram.markers(self) -> List<Room> { @circles(camera_color) }
-
-fn Diagram.signs(self) -> List<Room> {
-  between(@svg, "<rect", "/>").map(tag => {
-    corner = point_of(attribute(tag, "x"), attribute(tag, "y"))
-    half_width = number(attribute(tag, "width")) / 2.0
-    half_height = number(attribute(tag, "height")) / 2.0
-    center = Point { x: corner.x + half_width, y: corner.y + half_height }
-    Room { center, half_width, half_height }
-  })
-}
-
-// Whether all of it is in view.
-fn Diagram.shows(self, room: Room) -> Bool {
-  frame = between(@svg, `viewBox="`, `"`)[0].words().map(word => number(word))
-  (across, down) = (room.half_width + room.radius, room.half_height + room.radius)
-  frame[0] + across <= room.center.x <= frame[0] + frame[2] - across
-    and frame[1] + down <= room.center.y <= frame[1] + frame[3] - down
-}
+// The cameras' markers.
 
 test "two cameras that face the same way each have a marker that can be seen" {
   for diagram in diagrams_of(plan_of(london + "camera: Wide, 180\ncamera: Close, 180")) {
     markers = diagram.markers()
     expect markers.size == 2 and not markers[0].overlaps(markers[1])
   }
-}
-
-test "the sign for a gap whose middle is at the panorama's edge is in view" {
-  for diagram in diagrams_of(plan_of(london + "skyline: 158, 10\nskyline: 200, 30")) {
-    signs = diagram.signs()
-    expect signs.size == 1 and diagram.shows(signs[0])
-  }
-}
-
-// Returns every piece of writing, with as much room as a wide font needs for it.
-fn Diagram.writing(self) -> List<(Text, Room)> {
-  between(@svg, "<text", "</text>").map(tag => {
-    shown = Text(tag.cut('>').1 else "")
-    center = Point { x: number(attribute(tag, "x")), y: number(attribute(tag, "y")) - 4.0 }
-
-    // A digit is under 8 pixels wide, and capitals need more.
-    for_capitals = if shown.to_int() is none { 2.5 } else { 0.0 }
-    half_width = 4.0 * F64(shown.char_count()) + for_capitals
-    (shown, Room { center, half_width, half_height: 4.5 })
-  })
-}
-
-// Returns the cameras' lines of sight, each from its start to its end.
-fn Diagram.sights(self) -> List<List<Point>> {
-  lines = between(@svg, "<polyline", "/>").filter(tag => attribute(tag, "stroke") == camera_color)
-  lines.map(tag => points_in(attribute(tag, "points")))
 }
 
 // Checks that each camera's number is in view on its own line of sight, and that it neither covers
@@ -420,9 +287,7 @@ fn check_markers(plan: Plan) {
       marker = markers[index]
       expect diagram.shows(marker)
       expect Spot { ..diagram.spot(marker.center), height: 0.0 }.is_at(camera.facing, 0)
-      expect sights[index] == [diagram.view.point(camera.facing, 90_00), marker.center].map(
-        point => points_in(points_text([point]))[0]
-      )
+      expect sights[index] == [diagram.position(camera.facing, 90_00).rounded(), marker.center]
 
       expect markers.count(other => other.overlaps(marker)) == 1
       expect not others.any(other => other.overlaps(marker))
@@ -437,32 +302,12 @@ fn check_markers(plan: Plan) {
       expect diagram.shows(room)
       if shown[0] is not 'N' | 'E' | 'S' | 'W' { continue }
       for sight in sights {
-        expect not any percent in 0..=100 { room.overlaps(Room { center: along(sight, percent) }) }
+        expect not any percent in 0..=100 {
+          room.overlaps(Room { center: sight[0].toward(sight[1], F64(percent) / 100.0) })
+        }
       }
     }
   }
-}
-
-fn along(line: [Point], percent: Int) -> Point {
-  part = F64(percent) / 100.0
-  Point {
-    x: line[0].x + (line[1].x - line[0].x) * part,
-    y: line[0].y + (line[1].y - line[0].y) * part,
-  }
-}
-
-fn cameras_at(bearings: [Int]) -> Text {
-  var lines = ""
-  for index, bearing in bearings {
-    lines.add("camera: C{index}, {angles.to_degrees(angles.bearing_of(bearing))}\n")
-  }
-
-  lines
-}
-
-fn date_in_2027(day: DayOfYear) -> Text {
-  new_year = time.Date.parse("2027-01-01") else panic("that's a date")
-  "{time.Date.from_day_number(new_year.day_number() + day)}"
 }
 
 type Nudge = Int where -6_00 <= it <= 6_00
@@ -490,7 +335,29 @@ test "a marker that's only just clear of an hour's circle can be read" {
   check_markers(plan_of(sydney + cameras_at([286_83]), "2027-01-01,2027-04-18"))
 }
 
-type Degrees = Int where 0 <= it < 360
+// The "unknown" signs.
+
+test "each wide gap has a sign in its middle" {
+  lines = "skyline: 10, 5\nskyline: 50, 5\nskyline: 200, 5\nskyline: 230, 5"
+
+  // In midwinter, the sun is too low to be in their way.
+  (place, date) = each((london, "2027-12-21"), (sydney, "2027-06-21"))
+  for diagram in diagrams_of(plan_of(place + lines, date)) {
+    signs = diagram.labels("#fff").filter(((shown, _)) => shown == "unknown")
+    expect signs.size == 2 and signs[0].1.is_at(125_00, 48_00) and signs[1].1.is_at(300_00, 48_00)
+  }
+
+  // At the equinox, Sydney's sun passes over one of those places.
+  check_signs(plan_of(place + lines))
+}
+
+test "the sign for a gap whose middle is at the panorama's edge is in view" {
+  for diagram in diagrams_of(plan_of(london + "skyline: 158, 10\nskyline: 200, 30")) {
+    signs = diagram.signs()
+    expect signs.size == 1 and diagram.shows(signs[0])
+  }
+}
+
 type GapWidth = Int where 30 <= it < 360
 
 test "a wide gap's sign is in view, over that gap, and clear of the panorama's labels" (
@@ -509,12 +376,8 @@ test "a wide gap's sign is in view, over that gap, and clear of the panorama's l
     expect gap.has(angles.bearing_of(angles.from_degrees(diagram.spot(sign.center).bearing)))
     under =
       diagram.writing().filter(((shown, room)) => shown.ends_with("°") and room.overlaps(sign))
-    expect diagram.view is :overhead or under.is_empty()
+    expect diagram.kind is :overhead or under.is_empty()
   }
-}
-
-fn readings_at(bearings: [Int]) -> Text {
-  bearings.map(bearing => "skyline: {bearing}, 5\n").join("")
 }
 
 test "the sun's hours don't cover the sign for a gap to the south" {
@@ -543,43 +406,10 @@ test "a gap is left to its color if the sun's path runs all the way up its middl
   expect map.signs().is_empty() and map.svg.contains(color(:unknown))
 }
 
-// Returns the room that's taken by the numbers and names, and by each pixel of the sun's paths.
-fn Diagram.all_but_signs(self) -> List<Room> {
-  var rooms = @circles(sun_color) + @markers()
-  for (shown, room) in @writing() {
-    if shown != "unknown" { rooms.push(room) }
-  }
-
-  for line in between(@svg, "<path d='", "'")
-      .flat_map(path => path.split('M').map(part => Text(part))) {
-    points = points_in(line)
-    for i in 1..points.size {
-      (a, b) = (points[i - 1], points[i])
-      steps = pixel((a.x - b.x).hypot(a.y - b.y)) + 1
-      for step in 0..=steps {
-        part = F64(step) / F64(steps)
-        center = Point { x: a.x + (b.x - a.x) * part, y: a.y + (b.y - a.y) * part }
-        rooms.push(Room { center, radius: 1.0 })
-      }
-    }
-  }
-
-  rooms
-}
-
-// Whether all of a box is over the sky, to the page's tenth of a pixel.
-fn Diagram.is_over_sky(self, room: Room) -> Bool {
-  (across, down) = (room.half_width - 0.1, room.half_height - 0.1)
-  [(-across, -down), (-across, down), (across, -down), (across, down)].all(((x, y)) => {
-    corner = Point { x: room.center.x + x, y: room.center.y + y }
-    0.0 <= @spot(corner).height <= 90.0 and (@view is :overhead or 35.0 <= corner.x <= 935.0)
-  })
-}
-
 // Returns where a sign for this bearing would be at a height, with 3 pixels to spare all around.
-fn Diagram.roomy_sign(self, bearing: Int, height: Int) -> Room {
-  var center = @view.point(bearing, height)
-  if @view is :panorama(_) { center.x = center.x.clamp(68.0, 902.0) }
+fn roomy_sign(diagram: Diagram, bearing: Int, height: Int) -> Room {
+  var center = diagram.position(bearing, height)
+  if diagram.kind is :panorama(_) { center.x = center.x.clamp(68.0, 902.0) }
   Room { center, half_width: 36.0, half_height: 12.0 }
 }
 
@@ -600,19 +430,19 @@ fn check_signs(plan: Plan) {
       middle = angles.bearing_of(gap.arc.start + gap.arc.width / 2)
       own = signs.first_where(sign => {
         height = angles.from_degrees(diagram.spot(sign.center).height)
-        sign.center.distance(diagram.roomy_sign(middle, height).center) < 0.2
+        sign.center.distance(roomy_sign(diagram, middle, height).center) < 0.2
       })
 
       taken = others + signs.filter(sign => own != sign)
       clear = List
-        .filled_by(88, height => diagram.roomy_sign(middle, 100 * height))
+        .filled_by(88, height => roomy_sign(diagram, middle, 100 * height))
         .filter(room => {
           diagram.is_over_sky(Room { ..room, half_width: 33.0, half_height: 9.0 })
             and not taken.any(other => other.overlaps(room))
         })
 
       if own is some(sign) {
-        usual = diagram.roomy_sign(middle, 48_00).center
+        usual = roomy_sign(diagram, middle, 48_00).center
         expect clear.all(room => sign.center.distance(usual) < room.center.distance(usual) + 0.2)
         count += 1
       } else {
