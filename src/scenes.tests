@@ -1,3 +1,4 @@
+import csv
 import ./samples { LineEnd, first_date, header }
 import ./survey
 
