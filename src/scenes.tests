@@ -241,6 +241,10 @@ test "a ditto mark is refused in any column, unless there's a mistake above it" 
       "1: a cell has a ditto mark",
     ),
     (header + "1,Mill,,side,5\n2,\",,side,5\n3,\",,side,5\n", "2: no survey has a site"),
+    (header + "\"1\nagain\",Mill,\",side,5\n2,\",,side,5", "3: a cell has a ditto mark"),
+    (header + "\"1\nagain\",Mill,,side,5\n\",Mill Yard,,side,5", "2: no survey has a site"),
+    (header + "1,Mill Yard,,side,5\n\n,,\",,\n", "4: a cell has a ditto mark"),
+    (header + "6\",Mill Yard,,side,5\n\",Mill Yard,,side,5", "2: an unquoted cell"),
     (header + "\";\n1\",Mill Yard,,side,5", "accepted"),
   )
   expect complaint(text).first_bytes(expected.size) == expected

@@ -17,22 +17,16 @@ pub type Row { line: Int, header: read Header, cells: [Text] }
 
 pub type Sheet { pub readonly header: Header, source: Source }
 
-// The rows that are left to read, with any header.
-data Source { reader: csv.Reader, ditto_line: Int? = none }
+// Reads the lines of cells. If the file has a ditto mark, the reader has only the text before it,
+// since CSV would misread the rest.
+data Source { reader: csv.Reader, ditto_mark: ditto.Mark? = none }
 
 // Reads the header, which has to have each needed column once. The others can be called anything.
 pub fn open(text: Str, needed: [Str]) -> Sheet {
   separator = separator_of(text, needed)
-
-  // Reading stops at a ditto mark, with its quote open, so a mistake above it still comes first.
-  var source = match ditto.find(text, separator) {
-    some(at) => Source {
-      reader: csv.reader(text[..at + 1], separator),
-      ditto_line: text[..at].count("\n") + 1,
-    }
-    none => Source { reader: csv.reader(text, separator) }
-  }
-
+  ditto_mark = ditto.find(text, separator)
+  readable = text[..(ditto_mark?.at else text.size)]
+  var source = Source { reader: csv.reader(readable, separator), ditto_mark }
   header = source.read_header(needed)
   if header.has_swallowed_a_row(needed.size) { fail line_breaks.mistake_on(header.line) }
   Sheet { header, source }
@@ -85,18 +79,18 @@ fn Header.has_swallowed_a_row(self, needed_count: Size) -> Bool {
 
 // It's the one that gives a header. If none does, a guess decides which mistake is reported.
 fn separator_of(text: Str, needed: [Str]) -> csv.Separator {
-  for separator in separators {
-    if has_header(text, separator, needed) { return separator }
-
-    // A ditto mark in the header hides the columns after it.
-    at = ditto.find(text, separator) else continue
-    if has_header("{text[..at]}{text[at + 1..]}", separator, needed) { return separator }
-  }
-
-  csv.guess_separator(text)
+  separators.first_where(separator => gives_header(text, separator, needed))
+    else csv.guess_separator(text)
 }
 
-fn has_header(text: Str, separator: csv.Separator, needed: [Str]) -> Bool {
+// A lone quote in the header would hide the columns after it, so the text is also tried without it.
+fn gives_header(text: Str, separator: csv.Separator, needed: [Str]) -> Bool {
+  if starts_with_header(text, separator, needed) { return true }
+  mended = ditto.without_first_lone_quote(text, separator) else return false
+  starts_with_header(mended, separator, needed)
+}
+
+fn starts_with_header(text: Str, separator: csv.Separator, needed: [Str]) -> Bool {
   var source = Source { reader: csv.reader(text, separator) }
   _ = source.read_header(needed) catch _ { return false }
   true
@@ -123,16 +117,20 @@ fn Source.read_header(edit self, needed: [Str]) -> Header {
 
 // Skips empty rows, which a spreadsheet saves as lines of commas. Returns false at the end.
 fn Source.next(edit self) -> Bool {
-  loop {
-    has_row = @reader.next() catch e {
-      if @ditto_line is some(line) and e.kind == :unclosed_quote {
-        fail Mistake { line, message: "a cell has a ditto mark (write the words out)" }
-      }
-
-      fail Mistake { line: e.line, message: "{e.kind.message()}" }
-    }
-
-    if not has_row { return false }
+  while @next_whole_row() {
     if not @reader.row.all(cell => cell.is_blank()) { return true }
   }
+
+  false
+}
+
+// Fails when it comes to a ditto mark's row, so any mistake above that comes first.
+fn Source.next_whole_row(edit self) -> Bool {
+  has_row = @reader.next() catch e { fail Mistake { line: e.line, message: "{e.kind.message()}" } }
+  mark = @ditto_mark else return has_row
+
+  // The reader ends just before the mark's row if that's its first cell, and otherwise inside it.
+  last_line = @reader.line + @reader.row.sum(cell => cell.count("\n"))
+  if not has_row or last_line == mark.line { fail mark.mistake() }
+  true
 }
