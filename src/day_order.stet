@@ -1,10 +1,10 @@
 // Puts one date's scenes in order, and gives each its time.
 import time { Date }
+import ./period { Period }
 import ./plan { Day }
 import ./scenes { Minutes, Scene }
 import ./site { Camera }
 import ./slots { Candidate, Slot }
-import ./track { Period }
 
 // The search's time doubles with each scene, so raising this would soon make it slow.
 pub const max_scenes = 10

@@ -3,9 +3,10 @@ part proofs/plan
 
 import time { Date }
 import ./dates { Dates, Run }
+import ./period { Period, are_in_order }
 import ./scenes { Shot }
 import ./site { Site }
-import ./track { Period, Spell, Track, are_in_order, is_usable, minute_at }
+import ./track { Spell, Track, is_filled_by, is_usable, minute_at }
 import ./windows { Request }
 
 // A date at the site. It lasts 23 or 25 hours when the clocks change, and is empty if they skip it.
@@ -193,7 +194,7 @@ pub spec fn Offer.has_all_usable_time(self, site: Site, runs: [Run]) -> Bool {
 
 pub spec fn Day.is_true(self, site: Site) -> Bool {
   @period == period_of(site, @date, @date)
-    and @period.is_filled_by(@spells)
+    and is_filled_by(@period, @spells)
     and every spell in @spells { spell.is_true(site.place, site.skyline) }
 }
 

@@ -1,6 +1,6 @@
 // The times at which a scene may start.
 import zone as zones { Zone }
-import ./track { Period }
+import ./period { Period }
 
 // The minutes from one round time to the next.
 pub type Interval = Int

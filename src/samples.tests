@@ -2,10 +2,10 @@
 import time
 import ./angles { to_radians }
 import ./dates { Dates }
+import ./period { Period }
 import ./plan { Plan }
 import ./scenes { Scene }
 import ./survey
-import ./track { Period }
 
 // On the equator at the equinox, the sun rises due east by 06:08 and climbs 15° an hour. This site
 // has a wall in the east, 30° high at its ends and 31.57° in its middle. Nothing else is measured.

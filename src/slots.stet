@@ -1,10 +1,10 @@
 // Finds when each scene could be shot on a date, if the crew had nothing else to do.
 import ./hours { Hours }
+import ./period { Period }
 import ./plan { Day, Offer, Plan }
 import ./round_times { Interval, RoundTimes }
 import ./scenes { Scene }
 import ./site { Camera, Site }
-import ./track { Period }
 
 // The scene can go anywhere in this period that starts on a round time, as the period itself does.
 // Its prep may begin before the period.

@@ -1,9 +1,9 @@
 // Draws a day as a bar from midnight to midnight.
 import markup
 import zone as zones { Zone }
+import ./period { Period }
 import ./plan { Day }
 import ./skyline { Sunlight }
-import ./track { Period }
 
 // The bar is drawn at three minutes to a pixel.
 const width = 480.0

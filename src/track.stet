@@ -1,24 +1,10 @@
 // Follows the sun over a site, a minute at a time.
 part proofs/track
 
+import ./period { Period, are_in_order }
 import ./skyline { Skyline, Sunlight }
 import ./sun { Place }
 import ./windows { Minute, Request, Span }
-
-// The time from `start` up to, but not including, `end`.
-pub data Period { start: Moment, end: Moment }
-
-pub fn Period.minutes(self) -> Int {
-  claim if @start <= @end { result == (@end.micros() - @start.micros()) / 60_000_000 }
-
-  (@end - @start).seconds() / 60
-}
-
-pub fn Period.is_empty(self) -> Bool { @start >= @end }
-
-pub fn Period.overlaps(self, other: Period) -> Bool {
-  max(@start, other.start) < min(@end, other.end)
-}
 
 // A period in which the sunlight doesn't change.
 pub data Spell { period: Period, sunlight: Sunlight }
@@ -139,14 +125,14 @@ pub fn Track.spells(self, period: Period) -> List<Spell> {
   require @has_edge_at(period.start) and @has_edge_at(period.end) and period.start <= period.end
 
   claim every spell in result { spell.is_true(@place, @skyline) }
-  claim period.is_filled_by(result)
+  claim is_filled_by(period, result)
 
   first = Period { start: @period.start, end: period.start }.minutes()
   end = first + period.minutes()
   var at = first, spells = List<Spell>()
   while at < end {
     invariant every spell in spells { spell.is_true(@place, @skyline) }
-    invariant Period { start: period.start, end: @period.start + 1m * at }.is_filled_by(spells)
+    invariant is_filled_by(Period { start: period.start, end: @period.start + 1m * at }, spells)
 
     sunlight = @minutes[at].sunlight
     size = @minutes[at..end].find_where(minute => minute.sunlight != sunlight) else (end - at)
@@ -160,30 +146,14 @@ pub fn Track.spells(self, period: Period) -> List<Spell> {
   spells
 }
 
-pub spec fn Period.covers(self, inner: Period) -> Bool {
-  @start <= inner.start and inner.end <= @end
-}
-
-// Whether it's one or more of the other period's minutes.
-pub spec fn Period.is_part_of(self, whole: Period) -> Bool {
-  whole.covers(self)
-    and @start < @end
-    and (@start.micros() - whole.start.micros()) % 60_000_000 == 0
-    and (@end.micros() - whole.start.micros()) % 60_000_000 == 0
-}
-
-// Whether the spells follow one another from its start to its end, in whole minutes.
-pub spec fn Period.is_filled_by(self, spells: [Spell]) -> Bool {
+// Whether the spells follow one another from the period's start to its end, in whole minutes.
+pub spec fn is_filled_by(period: Period, spells: [Spell]) -> Bool {
   (every i, spell in spells {
-    spell.period.is_part_of(self)
-      and spell.period.start == if i == 0 { @start } else { spells[i - 1].period.end }
-  }) and @end == if spells.is_empty() { @start } else { spells[spells.size - 1].period.end }
-}
-
-pub spec fn are_in_order(periods: [Period]) -> Bool {
-  every i in 0..periods.size {
-    periods[i].start < periods[i].end and every j in 0..i { periods[j].end <= periods[i].start }
-  }
+    spell.period.is_part_of(period)
+      and spell.period.start == if i == 0 { period.start } else { spells[i - 1].period.end }
+  })
+    and period.end
+      == if spells.is_empty() { period.start } else { spells[spells.size - 1].period.end }
 }
 
 // Whether the period is long enough, and every minute in it meets the request.

@@ -1,8 +1,8 @@
 // The words and times that the cards and the terminal share.
 import time { Date }
 import zone as zones { Zone }
+import ./period { Period }
 import ./plan { Offer }
-import ./track { Period }
 
 pub fn date(day: Date) -> Text { zones.format("%a %-d %b %Y", day.start_of_day()) }
 
