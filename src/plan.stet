@@ -142,11 +142,8 @@ fn Offer.search(edit self, track: Track) {
   claim identical(@shot, old @shot) and @extends(old self, track)
 
   request = @shot.request
-  @windows.append(track.find_periods(request))
-  for span in track.find_windows(Request { ..request, minutes: 1 }) {
-    @longest = max(@longest, span.minutes())
-  }
-
+  @windows.append(track.find_windows(request))
+  @longest = max(@longest, track.longest_run(request))
   @unknown += track.minutes.count(
     minute => minute.sunlight == :unknown and request.suits(minute.sun)
   )

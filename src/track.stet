@@ -39,13 +39,14 @@ pub fn Track.new(place: Place, skyline: Skyline, period: Period) -> Track {
   Track { place, skyline, period, minutes }
 }
 
-pub fn Track.find_windows(self, request: Request) -> List<Span> {
-  claim every window in result { windows.is_usable(@minutes, request, window) }
+// Returns the runs of its minutes that meet the request and are long enough.
+fn Track.find_spans(self, request: Request) -> List<Span> {
+  claim every span in result { windows.is_usable(@minutes, request, span) }
 
-  // No usable time is left out, split between two windows or offered twice.
+  // No usable time is left out, split between two spans or offered twice.
   claim every usable: Span {
     if windows.is_usable(@minutes, request, usable) {
-      any window in result { window.start <= usable.start and usable.end <= window.end }
+      any span in result { span.start <= usable.start and usable.end <= span.end }
     }
   }
 
@@ -53,8 +54,8 @@ pub fn Track.find_windows(self, request: Request) -> List<Span> {
 
   // Nobody is sent to shoot in the dark, in sun that a recorded building hides, or in a light that
   // depends on a direction that wasn't measured.
-  claim every window in result {
-    every i in window.start..window.end {
+  claim every span in result {
+    every i in span.start..span.end {
       spec patch = @minutes[i].sun
       patch.bottom >= 0
         and if request.light == :shade {
@@ -65,11 +66,11 @@ pub fn Track.find_windows(self, request: Request) -> List<Span> {
     }
   }
 
-  windows.find(@minutes, request)
+  windows.find_spans(@minutes, request)
 }
 
-// Returns the same windows as times.
-pub fn Track.find_periods(self, request: Request) -> List<Period> {
+// Returns the times of those runs.
+pub fn Track.find_windows(self, request: Request) -> List<Period> {
   claim every window in result {
     window.is_part_of(@period) and is_usable(@place, @skyline, request, window)
   }
@@ -82,17 +83,17 @@ pub fn Track.find_periods(self, request: Request) -> List<Period> {
 
   claim are_in_order(result)
 
-  spans = @find_windows(request)
-  periods = spans.map(span => @period_of(span))
+  spans = @find_spans(request)
+  found = spans.map(span => @period_of(span))
   prove every i, span in spans {
-    periods[i].is_part_of(@period) and is_usable(@place, @skyline, request, periods[i])
+    found[i].is_part_of(@period) and is_usable(@place, @skyline, request, found[i])
   } by {
-    span_is_period(self, request, span, periods[i])
+    span_is_period(self, request, span, found[i])
   }
 
   prove every usable: Period {
     if usable.is_part_of(@period) and is_usable(@place, @skyline, request, usable) {
-      any window in periods { window.covers(usable) }
+      any window in found { window.covers(usable) }
     }
   } by {
     spec span = Span {
@@ -107,10 +108,17 @@ pub fn Track.find_periods(self, request: Request) -> List<Period> {
     every j in 0..i { spans[j].end < spans[i].start }
   }
 
-  periods
+  found
 }
 
-pub fn Track.period_of(self, span: Span) -> Period {
+// Returns the minutes in the longest run of the right light, even if it's too short for the
+// request.
+pub fn Track.longest_run(self, request: Request) -> Int {
+  of_any_length = Request { ..request, minutes: 1 }
+  @find_spans(of_any_length).map(span => span.minutes()).max() else 0
+}
+
+fn Track.period_of(self, span: Span) -> Period {
   Period { start: @period.start + 1m * span.start, end: @period.start + 1m * span.end }
 }
 

@@ -34,6 +34,12 @@ test "the wall gives shade and then backlight, and the unmeasured west gives not
     (:side, 0, [period("08:16", "10:06")]),
     (:behind, 270_00, []),
   )
-  found = track.find_windows(Request { light, facing, minutes: 30 })
-  expect found.map(span => track.period_of(span)) == expected
+  expect track.find_windows(Request { light, facing, minutes: 30 }) == expected
+}
+
+test "the longest run is measured even if it's too short to be a window" {
+  track = beside_a_wall()
+  request = Request { light: :behind, facing: 90_00, minutes: 111 }
+  expect track.find_windows(request).is_empty() and track.longest_run(request) == 110
+  expect track.longest_run(Request { ..request, facing: 270_00 }) == 0
 }

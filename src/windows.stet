@@ -16,7 +16,8 @@ pub data Request { light: Light, facing: Bearing, minutes: Length }
 
 pub data Minute { sun: Patch, sunlight: Sunlight }
 
-// The minutes of a list from `start` up to, but not including, `end`.
+// The minutes of a list from `start` up to, but not including, `end`. A track turns a usable one
+// into a window, which is a Period.
 pub data Span { start: Size, end: Size } where start < end
 
 pub fn Span.minutes(self) -> Int { @end - @start }
@@ -66,14 +67,14 @@ pub fn Request.is_met_by(self, minute: Minute) -> Bool {
   }
 }
 
-pub fn find(minutes: [Minute], request: Request) -> List<Span> {
-  // Each window is long enough, and every minute in it meets the request.
-  claim every window in result { is_usable(minutes, request, window) }
+pub fn find_spans(minutes: [Minute], request: Request) -> List<Span> {
+  // Each span is long enough, and every minute in it meets the request.
+  claim every span in result { is_usable(minutes, request, span) }
 
-  // No usable time is left out, or split between two windows.
+  // No usable time is left out, or split between two spans.
   claim every usable: Span {
     if is_usable(minutes, request, usable) {
-      any window in result { window.start <= usable.start and usable.end <= window.end }
+      any span in result { span.start <= usable.start and usable.end <= span.end }
     }
   }
 
@@ -85,11 +86,11 @@ pub fn find(minutes: [Minute], request: Request) -> List<Span> {
     invariant 0 <= start <= at
     invariant every i in start..at { request.is_met_by(minutes[i]) }
 
-    // The current run began just after a minute that failed, so no window can reach across it.
+    // The current run began just after a minute that failed, so no span can reach across it.
     invariant start == 0 or not request.is_met_by(minutes[start - 1])
     invariant every usable: Span {
       if usable.start < start and is_usable(minutes, request, usable) {
-        any window in found { window.start <= usable.start and usable.end <= window.end }
+        any span in found { span.start <= usable.start and usable.end <= span.end }
       }
     }
 

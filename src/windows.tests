@@ -29,15 +29,15 @@ test "a blocked sun gives shade, and a doubtful or absent one gives nothing" {
 }
 
 // Takes a # for each minute of shade.
-fn shade_windows(pattern: Str, minutes: Length) -> List<(Int, Int)> {
+fn shade_spans(pattern: Str, minutes: Length) -> List<(Int, Int)> {
   day = pattern.bytes.map(c => minute_at(0, sunlight: if c == '#' { :blocked } else { :direct }))
-  find(day, Request { light: :shade, facing: 0, minutes }).map(span => (span.start, span.end))
+  find_spans(day, Request { light: :shade, facing: 0, minutes }).map(span => (span.start, span.end))
 }
 
 test "a window is a whole run that's long enough" {
-  expect shade_windows("###.##.####", 3) == [(0, 3), (7, 11)]
-  expect shade_windows("###.###", 4) == []
-  expect shade_windows(".#.", 1) == [(1, 2)]
-  expect shade_windows("", 1) == []
-  expect shade_windows("###", Int.max_value()) == []
+  expect shade_spans("###.##.####", 3) == [(0, 3), (7, 11)]
+  expect shade_spans("###.###", 4) == []
+  expect shade_spans(".#.", 1) == [(1, 2)]
+  expect shade_spans("", 1) == []
+  expect shade_spans("###", Int.max_value()) == []
 }
