@@ -113,7 +113,7 @@ fn order_section(site: Site, order: RunningOrder) -> Html {
   bookings: Html = if booked.is_empty() {
     "<p>Nothing is booked here.</p>"
   } else {
-    "<table>{booked.map(booking => booking_row(site.zone, booking))}</table>"
+    "<table>{booked.map(booking_row)}</table>"
   }
 
   var left_out = List<Html>()
@@ -125,9 +125,9 @@ fn order_section(site: Site, order: RunningOrder) -> Html {
   "<h2>Running order</h2>\n{bookings}\n{heading}{left_out}"
 }
 
-fn booking_row(zone: Zone, booking: Booking) -> Html {
-  call = wording.time_in(zone, booking.day, booking.call)
-  times = wording.times(zone, booking.day, booking.period)
+fn booking_row(booking: Booking) -> Html {
+  call = wording.time_in(booking.zone, booking.day, booking.call)
+  times = wording.times(booking.zone, booking.day, booking.period)
   """
     <tr><th>{wording.date(booking.date)}</th><td>{booking.scene.name} — {booking.camera.name}</td>
     <td>call {call}, shoot <b>{times}</b></td></tr>

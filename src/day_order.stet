@@ -1,5 +1,6 @@
 // Puts one date's scenes in order, and gives each its time.
 import time { Date }
+import zone { Zone }
 import ./period { Period }
 import ./plan { Day }
 import ./scenes { Minutes, Scene }
@@ -13,6 +14,7 @@ pub data Booking {
   row: Size,
   scene: Scene,
   camera: Camera,
+  zone: Zone,  // Its own site's, which names its times.
   date: Date,
   day: Period,     // All of that date.
   call: Moment,    // When the prep begins.
@@ -60,6 +62,7 @@ pub fn book(candidates: [Candidate], day: Day, move: Minutes) -> List<Booking> {
       row: next.row,
       scene: next.scene,
       camera: found.camera,
+      zone: next.round_times.zone,
       date: day.date,
       day: day.period,
       call: found.period.start - 1m * next.scene.prep,

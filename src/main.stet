@@ -160,8 +160,8 @@ fn write_files(
   plans = sites.map(site => plan.for_site(site, shots, dates))
   order = running_order.make(plans, list, one_crew)
   summaries = plans.map(site_plan => write_card(folder, site_plan, order))
-  io.save(order_path(folder), order_file.text(order, plans))
-  summaries + [summary.of_order(order, plans, order_file.name)]
+  io.save(order_path(folder), order_file.text(order))
+  summaries + [summary.of_order(order, order_file.name)]
 }
 
 fn write_card(folder: Path, site_plan: Plan, order: read RunningOrder? = none) -> Text {

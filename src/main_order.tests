@@ -1,7 +1,7 @@
 // Runs the command with --hours, and reads the running order that it prints and saves.
 import server/scenarios { CommandResult }
 import ./main { card_called, park, run_on, saved_order, with_tool }
-import ./samples { prep_header, ringed_site, yard }
+import ./samples { pole, prep_header, ringed_site, yard }
 
 const yard_scenes = """
   1 Arrival,Yard,,behind,120,30
@@ -152,6 +152,19 @@ test "a date holds ten scenes, and its times name their zone if the clocks chang
       == CommandResult { stdout }
     expect saved_order()
       .starts_with("2027-03-28,12:00 BST,12:05 BST,12:15 BST,1,Park,South,behind,\n")
+  })
+}
+
+test "a booking's times name its own site's zone, though the sites share their clocks"
+    with scenarios {
+  sites = pole("A", "Europe/London") + pole("B", "Europe/Lisbon")
+  rows = "1,A,East,shade,30,\n2,B,East,shade,30,\n"
+  with_tool(() => {
+    ran = run_on(sites, prep_header + rows, "2027-10-31 --hours 09:00-12:00")
+    expect ran.stdout.contains("09:00 GMT–09:30 GMT  1  A")
+    expect ran.stdout.contains("10:30 WET–11:00 WET  2  B")
+    expect saved_order().ends_with("\n2027-10-31,10:30 WET,10:30 WET,11:00 WET,2,B,East,shade,\n")
+    expect card_called("b").contains("call 10:30 WET, shoot <b>10:30 WET–11:00 WET</b>")
   })
 }
 

@@ -1,23 +1,21 @@
 // Writes the running order as a CSV file.
 import csv
-import ./plan { Plan }
 import ./running_order { RunningOrder }
 import ./wording
 
 pub const name = "running-order.csv"
 
-pub fn text(order: RunningOrder, plans: [Plan]) -> Text {
+pub fn text(order: RunningOrder) -> Text {
   // It will be opened in a spreadsheet, where no name should run as a formula.
   var writer = csv.Writer.for_people(',', line_ending: :lf)
   writer.write_row(["date", "call", "start", "end", "scene", "site", "camera", "light", "note"])
   for booking in order.bookings {
     scene = booking.scene
-    zone = plans[plan.find(plans, scene.site)].site.zone
     writer.write_row([
       "{booking.date}",
-      wording.time_in(zone, booking.day, booking.call),
-      wording.time_in(zone, booking.day, booking.period.start),
-      wording.time_in(zone, booking.day, booking.period.end),
+      wording.time_in(booking.zone, booking.day, booking.call),
+      wording.time_in(booking.zone, booking.day, booking.period.start),
+      wording.time_in(booking.zone, booking.day, booking.period.end),
       scene.name,
       scene.site,
       booking.camera.name,

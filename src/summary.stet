@@ -23,11 +23,10 @@ pub fn of(plan: Plan, file_name: Str) -> Text {
 }
 
 // Returns a line for each booking, and then one for each scene that's left out.
-pub fn of_order(order: RunningOrder, plans: [Plan], file_name: Str) -> Text {
+pub fn of_order(order: RunningOrder, file_name: Str) -> Text {
   booked: List<List<Text>> = order.bookings.map(booking => {
     scene = booking.scene
-    zone = plans[plan.find(plans, scene.site)].site.zone
-    times = wording.times(zone, booking.day, booking.period)
+    times = wording.times(booking.zone, booking.day, booking.period)
     ["  {booking.date}", times, scene.name, scene.site, booking.camera.name]
   })
 
