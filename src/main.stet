@@ -151,14 +151,29 @@ fn write_files(
   proved require every site in sites { site.has_fitting_zone(dates.earliest()) }
 
   io.make_folders(folder)
+  match crew {
+    some(one_crew) => write_cards_and_order(folder, sites, list, dates, one_crew)
+    none => write_cards(folder, sites, list, dates)
+  }
+}
+
+// Each plan is dropped once its card is written, so only one is in memory at a time.
+fn write_cards(folder: Path, sites: [Site], list: [Scene], dates: Dates) -> List<Text> {
   shots = scenes.shots_of(list)
+  sites.map(site => write_card(folder, plan.for_site(site, shots, dates)))
+}
 
-  // Only a running order needs all of the plans in memory at once.
-  one_crew =
-    crew else return sites.map(site => write_card(folder, plan.for_site(site, shots, dates)))
-
+// Each card lists its bookings, so all of the plans are needed before any card is written.
+fn write_cards_and_order(
+  folder: Path,
+  sites: [Site],
+  list: [Scene],
+  dates: Dates,
+  crew: Crew,
+) -> List<Text> {
+  shots = scenes.shots_of(list)
   plans = sites.map(site => plan.for_site(site, shots, dates))
-  order = running_order.make(plans, list, one_crew)
+  order = running_order.make(plans, list, crew)
   summaries = plans.map(site_plan => write_card(folder, site_plan, order))
   io.save(order_path(folder), order_file.text(order))
   summaries + [summary.of_order(order, order_file.name)]
