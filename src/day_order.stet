@@ -5,7 +5,7 @@ import ./period { Period }
 import ./plan { Day }
 import ./scenes { Minutes, Scene }
 import ./site { Camera }
-import ./slots { Candidate, Slot }
+import ./slots { Candidate }
 
 // The search's time doubles with each scene, so raising this would soon make it slow.
 pub const max_scenes = 10
@@ -20,6 +20,9 @@ pub data Booking {
   call: Moment,    // When the prep begins.
   period: Period,  // The scene itself.
 }
+
+// An exact time for a scene, inside one of its slots.
+data Placement { camera: Camera, period: Period }
 
 // Where the crew is after some of the day's scenes, and when it's free. It begins at no site.
 data Progress { site: Str? = none, free: Moment, moves: Int = 0 }
@@ -78,19 +81,19 @@ pub fn book(candidates: [Candidate], day: Day, move: Minutes) -> List<Booking> {
 fn Progress.has_to_move(self, scene: Scene) -> Bool { @site is some(site) and site != scene.site }
 
 // Returns the earliest round time for a scene to come next, from the first camera that serves then.
-fn Progress.earliest(self, next: Candidate, move: Minutes) -> Slot? {
+fn Progress.earliest(self, next: Candidate, move: Minutes) -> Placement? {
   claim if result is some(found) { @allows(next, found, move) }
 
   call = if @has_to_move(next.scene) { @free + 1m * move } else { @free }
 
   // Each slot starts on a round time too, so the later of the two is round.
   ready = try next.round_times.first_from(call + 1m * next.scene.prep)
-  var best: Slot? = none
+  var best: Placement? = none
   for slot in next.slots {
     start = max(slot.period.start, ready)
     if (slot.period.end - start) / 1m < next.scene.minutes { continue }
     if best is some(other) and other.period.start <= start { continue }
-    best = Slot {
+    best = Placement {
       camera: slot.camera,
       period: Period { start, end: start + 1m * next.scene.minutes },
     }
@@ -174,7 +177,7 @@ pub spec fn Booking.has_its_minutes(self) -> Bool {
     and @period.end.micros() == @period.start.micros() + 60_000_000 * @scene.minutes
 }
 
-spec fn Progress.allows(self, next: Candidate, found: Slot, move: Minutes) -> Bool {
+spec fn Progress.allows(self, next: Candidate, found: Placement, move: Minutes) -> Bool {
   needed = if @has_to_move(next.scene) { move } else { 0 }
   found.period.start.micros() >= @free.micros() + 60_000_000 * (needed + next.scene.prep)
     and found.period.end.micros() == found.period.start.micros() + 60_000_000 * next.scene.minutes

@@ -2,6 +2,7 @@ import random
 import zone { Zone }
 import ./round_times { Interval, RoundTimes }
 import ./samples
+import ./slots { Slot }
 
 fn minute(count: Int) -> Moment { samples.hours(0, 24).start + 1m * count }
 
