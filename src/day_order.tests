@@ -36,13 +36,7 @@ fn booked(sketches: [Sketch], move: Int, round: Interval = 1) -> List<(Int, Int,
       },
     })
 
-    candidates.push(Candidate {
-      row,
-      scene: list[row],
-      slots: found,
-      round_times,
-      fits_unrounded: true,
-    })
+    candidates.push(Candidate { row, scene: list[row], slots: found, round_times })
   }
 
   if not can_book(candidates, whole_day(), move) { return none }

@@ -78,8 +78,14 @@ pub fn for_site(site: Site, shots: [Shot], dates: Dates) -> Plan {
   Plan { site, days, offers }
 }
 
+pub fn find(plans: [Plan], site_name: Str) -> read Plan {
+  from plans
+
+  plans[position(plans, site_name)]
+}
+
 // Returns the position of a site's plan.
-pub fn find(plans: [Plan], site_name: Str) -> Size {
+pub fn position(plans: [Plan], site_name: Str) -> Size {
   plans.find_where(plan => plan.site.name == site_name) else panic("every site has a plan")
 }
 

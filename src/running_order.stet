@@ -6,7 +6,7 @@ import ./hours { Hours }
 import ./plan { Day, Plan }
 import ./round_times { Interval }
 import ./scenes { Minutes, Scene }
-import ./slots { Candidate }
+import ./slots { Candidate, WorkDay }
 
 // When the crew works, how long it needs between two sites, and which times it starts scenes on.
 pub data Crew { hours: Hours, move: Minutes, round: Interval }
@@ -47,13 +47,10 @@ pub fn make(plans: [Plan], scenes: [Scene], crew: Crew) -> RunningOrder {
 
   if scenes.is_empty() { return RunningOrder { bookings: [], left_out: [] } }
 
-  days = plans[plan.find(plans, scenes[0].site)].days
-  candidates = days.map(day => slots.on_day(plans, scenes, crew.hours, crew.round, day))
-  date_counts: List<Size> = List.filled_by(scenes.size, row => {
-    candidates.count(on_day => not on_day[row].slots.is_empty())
-  })
-
-  chosen = choose_days(days, candidates, date_counts, crew.move)
+  days = plan.find(plans, scenes[0].site).days
+  work_days = days.map(day => slots.work_day(plans, crew.hours, day))
+  candidates = work_days.map(work => work.candidates(plans, scenes, crew.round))
+  chosen = choose_days(days, candidates, scenes.size, crew.move)
 
   var bookings = List<Booking>()
   for at, day in days {
@@ -86,31 +83,33 @@ pub fn make(plans: [Plan], scenes: [Scene], crew: Crew) -> RunningOrder {
     }
 
     if chosen[row] is none {
-      fits_unrounded = candidates.any(on_day => on_day[row].fits_unrounded)
-      reason = reason_for(plans, scene, date_counts[row], fits_unrounded)
-      left_out.push(LeftOut { row, scene, reason })
+      left_out.push(LeftOut { row, scene, reason: reason_for(plans, scene, work_days, crew.round) })
     }
   }
 
   RunningOrder { bookings, left_out }
 }
 
-// Takes each day's candidates, and the number of dates on which each scene fits alone. Returns the
-// position of each scene's day, or none if it's left out.
+// Takes each day's candidates. Returns the position of each scene's day, or none if it's left out.
 fn choose_days(
   days: [Day],
   candidates: [List<Candidate>],
-  date_counts: [Size],
+  scene_count: Size,
   move: Minutes,
 ) -> List<Size?> {
-  claim result.size == date_counts.size
+  claim result.size == scene_count
   claim every choice in result {
     if choice is some(at) { at < days.size }
   }
 
-  var chosen = List<Size?>.filled(date_counts.size, none)
+  // The scenes that fit alone on the fewest dates go first.
+  date_counts: List<Size> = List.filled_by(scene_count, row => {
+    candidates.count(on_day => not on_day[row].slots.is_empty())
+  })
+
+  var chosen = List<Size?>.filled(scene_count, none)
   var taken = days.map(_ => List<Candidate>())
-  for row in positions(date_counts.size).sorted_by(row => date_counts[row]) {
+  for row in positions(scene_count).sorted_by(row => date_counts[row]) {
     open = positions(days.size).filter(at => not candidates[at][row].slots.is_empty())
     for at in open.sorted_by(at => preference(taken[at], candidates[at][row].scene)) {
       taken[at].push(candidates[at][row])
@@ -134,14 +133,15 @@ fn preference(there: [Candidate], scene: Scene) -> Int {
   if there.is_empty() { 1 } else { 2 }
 }
 
-fn reason_for(plans: [Plan], scene: Scene, date_count: Size, fits_unrounded: Bool) -> Reason {
-  site_plan = plans[plan.find(plans, scene.site)]
+// Takes a scene that no date could take, and returns the first reason that applies.
+fn reason_for(plans: [Plan], scene: Scene, work_days: [WorkDay], round: Interval) -> Reason {
+  site_plan = plan.find(plans, scene.site)
   if scene.cameras.all(camera => site_plan.offer_for(scene.shot(camera)).windows.is_empty()) {
     return :no_window
   }
 
-  if date_count > 0 { return :no_room }
-  if fits_unrounded { :no_round_start } else { :closed }
+  if not slots.fits_alone(plans, scene, work_days, round: 1) { return :closed }
+  if slots.fits_alone(plans, scene, work_days, round) { :no_room } else { :no_round_start }
 }
 
 // Whether it's a row of the list, for exactly its minutes, at a time that's allowed on a shooting

@@ -11,39 +11,70 @@ import ./site { Camera, Site }
 pub data Slot { camera: Camera, period: Period }
 
 // A scene on one date. Its row counts from 0, and its slots are in the order of its cameras.
-pub data Candidate {
-  row: Size,
-  scene: read Scene,
-  slots: List<Slot>,
-  round_times: RoundTimes,
-  fits_unrounded: Bool,  // Whether it would have a slot if it could start at any minute.
+pub data Candidate { row: Size, scene: read Scene, slots: List<Slot>, round_times: RoundTimes }
+
+// A date, and the parts of it in which the crew can work at each plan's site, in the plans' order.
+// Finding those is slow, so it's done once for all of the scenes.
+pub data WorkDay { day: read Day, open: List<List<Period>> }
+
+pub fn work_day(plans: [Plan], hours: Hours, day: read Day) -> WorkDay {
+  from day
+
+  claim result.day == day and result.is_true(plans, hours)
+
+  WorkDay { day, open: plans.map(plan => open_periods(plan.site, hours, day)) }
 }
 
 // Returns a candidate for each scene. One that doesn't fit on this day has no slots.
-pub fn on_day(
+pub fn WorkDay.candidates(
+  self,
   plans: [Plan],
   scenes: [Scene],
-  hours: Hours,
   round: Interval,
-  day: Day,
 ) -> List<Candidate> {
   claim result.size == scenes.size
-  claim every row, candidate in result {
-    candidate.row == row and candidate.scene == scenes[row] and candidate.is_true(plans, hours, day)
+  claim every row, candidate in result { candidate.row == row and candidate.scene == scenes[row] }
+  claim every hours: Hours {
+    if @is_true(plans, hours) {
+      every candidate in result { candidate.is_true(plans, hours, @day) }
+    }
   }
 
   claim every candidate in result { candidate.is_rounded(plans, round) }
 
-  open = plans.map(plan => open_periods(plan.site, hours, day))
   var candidates = List<Candidate>()
   for row, scene in scenes {
-    at = plan.find(plans, scene.site)
-    round_times = RoundTimes { zone: plans[at].site.zone, day: day.period, interval: round }
-    (slots, fits_unrounded) = slots_for(plans[at], scene, day, open[at], round_times)
-    candidates.push(Candidate { row, scene, slots, round_times, fits_unrounded })
+    at = plan.position(plans, scene.site)
+    round_times = @round_times(plans[at].site, round)
+    slots = slots_for(plans[at], scene, @day, @open[at], round_times)
+    candidates.push(Candidate { row, scene, slots, round_times })
   }
 
   candidates
+}
+
+// Whether the scene would have a slot on any of these days, with this rounding.
+pub fn fits_alone(plans: [Plan], scene: Scene, work_days: [WorkDay], round: Interval) -> Bool {
+  at = plan.position(plans, scene.site)
+  for camera in scene.cameras {
+    offer = plans[at].offer_for(scene.shot(camera))
+    for work in work_days {
+      round_times = work.round_times(plans[at].site, round)
+      for window in offer.windows_in(work.day) {
+        if work.open[at].any(allowed => room_in(window, allowed, scene, round_times) is not none) {
+          return true
+        }
+      }
+    }
+  }
+
+  false
+}
+
+fn WorkDay.round_times(self, site: Site, interval: Interval) -> RoundTimes {
+  from site
+
+  RoundTimes { zone: site.zone, day: @day.period, interval }
 }
 
 // Returns the parts of the day that are inside both the hours and the site's permits. It reads the
@@ -73,35 +104,51 @@ fn open_periods(site: Site, hours: Hours, day: Day) -> List<Period> {
   periods
 }
 
-// Also returns whether the scene would fit if its start weren't rounded.
 fn slots_for(
   plan: Plan,
   scene: Scene,
   day: Day,
   open: [Period],
   round_times: RoundTimes,
-) -> (List<Slot>, Bool) {
-  claim every slot in result.0 { slot.is_found(plan, scene, open) }
-  claim every slot in result.0 { round_times.has(slot.period.start) }
+) -> List<Slot> {
+  claim every slot in result { slot.is_found(plan, scene, open) }
+  claim every slot in result { round_times.has(slot.period.start) }
 
-  var slots = List<Slot>(), fits_unrounded = false
+  var slots = List<Slot>()
   for camera in scene.cameras {
     invariant every slot in slots { slot.is_found(plan, scene, open) }
 
     for window in plan.offer_for(scene.shot(camera)).windows_in(day) {
       for allowed in open {
-        ready = max(window.start, allowed.start + 1m * scene.prep)
-        end = min(window.end, allowed.end)
-        if Period { start: ready, end }.minutes() >= scene.minutes { fits_unrounded = true }
-
-        start = round_times.first_from(ready) else continue
-        period = Period { start, end }
-        if period.minutes() >= scene.minutes { slots.push(Slot { camera, period }) }
+        period = room_in(window, allowed, scene, round_times) else continue
+        slots.push(Slot { camera, period })
       }
     }
   }
 
-  (slots, fits_unrounded)
+  slots
+}
+
+// Returns the part of a window that starts on a round time, and leaves the scene and its prep
+// inside the allowed period. Returns none if that's too short for the scene.
+fn room_in(window: Period, allowed: Period, scene: Scene, round_times: RoundTimes) -> Period? {
+  claim if result is some(room) {
+    window.covers(room)
+      and allowed.start.micros() + 60_000_000 * scene.prep <= room.start.micros()
+      and room.end <= allowed.end
+      and round_times.has(room.start)
+  }
+
+  ready = max(window.start, allowed.start + 1m * scene.prep)
+  room = Period { start: try round_times.first_from(ready), end: min(window.end, allowed.end) }
+  if room.minutes() >= scene.minutes { room } else { none }
+}
+
+// Whether each plan's site is open throughout each of its periods.
+pub spec fn WorkDay.is_true(self, plans: [Plan], hours: Hours) -> Bool {
+  @open.size == plans.size and every at, plan in plans {
+    every period in @open[at] { is_open_throughout(plan.site, hours, @day.period, period) }
+  }
 }
 
 // Whether the scene could be shot in the whole of each slot.

@@ -6,7 +6,7 @@ fn listed(shoot: Shoot, hours_text: Str, round: Interval = 1) -> List<Text> {
   hours = Hours.read(hours_text) else panic("those are hours")
   zone = shoot.plans[0].site.zone
   shoot.plans[0].days.map(day => {
-    found = on_day(shoot.plans, shoot.scenes, hours, round, day)[0].slots
+    found = work_day(shoot.plans, hours, day).candidates(shoot.plans, shoot.scenes, round)[0].slots
     times = found.map(slot => "{slot.camera.name} {wording.times(zone, day.period, slot.period)}")
     times.join(", ")
   })
