@@ -7,14 +7,14 @@ const narrowest_gap = 30 * degree
 const usual_height = 48 * degree
 const height_step = degree / 4  // It's less than a pixel on either diagram.
 
-// A sign at one of these just fits under the panorama's top, or over its horizon.
-const highest_sign = 87 * degree
-const lowest_sign = 3 * degree
-
 // These are in pixels.
 const sign_half_width = 33.0
 const sign_half_height = 9.0
 const clearance = 1.0
+
+// A sign at one of these just fits over the panorama's horizon, or under its top.
+const lowest_sign = angles.from_degrees(sign_half_height / down_per_degree)
+const highest_sign = right_angle - lowest_sign
 
 // Something that a sign mustn't touch.
 type Obstacle =
@@ -28,8 +28,9 @@ fn View.obstacles(self, paths: [SunPath], hours: [HourMark], markers: [Marker]) 
   for hour in hours { obstacles.push(:circle(hour.at, F64(hour_radius))) }
   for marker in markers { obstacles.push(:circle(marker.at, F64(marker_radius))) }
   for height in 0..right_angle by grid_step {
-    // This holds a number such as 60°, even in a wide font.
-    if @label_place(height) is some(at) { obstacles.push(:box(at, 14.5, 6.0)) }
+    if @label_place(height) is some(at) {
+      obstacles.push(:box(at, label_half_width, label_half_height))
+    }
   }
 
   for path in paths {
@@ -99,8 +100,8 @@ fn Obstacle.touches_sign(self, at: Point) -> Bool {
         and down < sign_half_height + half_height + clearance
     }
     :line(from, to) => {
-      // A sun's path reaches a pixel to each side of its line.
-      (width, height) = (sign_half_width + clearance + 1.0, sign_half_height + clearance + 1.0)
+      reach = clearance + F64(path_width) / 2.0
+      (width, height) = (sign_half_width + reach, sign_half_height + reach)
       middle = Point { x: (from.x + to.x) / 2.0, y: (from.y + to.y) / 2.0 }
       (across, down) = at.offsets(middle)
       (run, rise) = (to.x - middle.x, to.y - middle.y)
@@ -113,9 +114,6 @@ fn Obstacle.touches_sign(self, at: Point) -> Bool {
     }
   }
 }
-
-// Returns how far apart they are, across the page and down it.
-fn Point.offsets(self, other: Point) -> (F64, F64) { ((@x - other.x).abs(), (@y - other.y).abs()) }
 
 fn unknown_sign(at: Point) -> List<Html> {
   (left, top) = ((at.x - sign_half_width).to_fixed(1), (at.y - sign_half_height).to_fixed(1))

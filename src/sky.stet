@@ -1,5 +1,5 @@
 // Draws a site's skyline, its cameras and the sun's paths.
-part signs
+part signs, view
 
 import markup
 import ./angles { Arc, degree, full_turn, half_turn, right_angle }
@@ -8,12 +8,6 @@ import ./site { Camera, Site }
 import ./skyline { Stretch }
 import ./sun
 import ./timeline { color, ink }
-
-// A panorama unrolls the sky, starting at a bearing. An overhead view is a map with north at the
-// top, the horizon around its rim and the zenith at its center.
-type View = panorama(left_edge: Int) | overhead
-
-data Point { x: F64, y: F64 }
 
 // A camera's numbered circle, in the margin.
 data Marker { facing: Int, height: Int, at: Point }
@@ -24,16 +18,25 @@ data HourMark { at: Point, hour: Text, is_open: Bool }
 data SunPath { points: List<PathPoint> }
 data PathPoint { at: Point, is_joined: Bool }
 
-// The margin past the horizon has rows, for the markers and then the compass points' names.
-const first_row = -4 * degree
-const row_height = 9 * degree
-
-// The pixels from the center of a marker or a name to the diagram's edge.
-const padding = 11
-
 const grid_step = 15 * degree
 const marker_radius = 9
 const hour_radius = 10
+
+// These are between the circles' centers. A marker stays clear of an hour, which is the larger
+// circle, even once both are rounded for the page. Two hours may overlap by a pixel.
+const marker_spacing = F64(marker_radius + hour_radius) + 0.5
+const hour_spacing = F64(2 * hour_radius - 1)
+
+// A marker that's farther to the side than this is clear of even the longest compass point's name.
+const name_spacing = 40.0
+
+// This holds a height's label, such as 60°, even in a wide font. On the panorama, it's just to the
+// left of the sky.
+const label_half_width = 14.5
+const label_half_height = 6.0
+const label_offset = label_half_width + 1.5
+
+const path_width = 2
 
 const sky_color = "#fff8e1"
 pub const sun_color = "#c75b00"
@@ -43,10 +46,10 @@ const compass_points: [Str; 8] = ["N", "NE", "E", "SE", "S", "SW", "W", "NW"]
 // The noon sun is near the middle, in either hemisphere.
 pub fn panorama(plan: Plan) -> Html {
   view: View = :panorama(if plan.site.place.latitude < 0.0 { half_turn } else { 0 })
-  view.diagram(plan, 950, 335, "The skyline, unrolled")
+  view.diagram(plan, "The skyline, unrolled")
 }
 
-pub fn overhead(plan: Plan) -> Html { View.overhead.diagram(plan, 480, 480, "The sky as a map") }
+pub fn overhead(plan: Plan) -> Html { View.overhead.diagram(plan, "The sky as a map") }
 
 // Returns the days on which the sun is farthest north and south. Every other path is between
 // theirs.
@@ -58,11 +61,12 @@ pub fn outermost_days(plan: Plan) -> List<Day> {
   }
 }
 
-// It's larger than the given size wherever its margin needs more rows.
-fn View.diagram(self, plan: Plan, width: Int, height: Int, description: Str) -> Html {
+// It's larger than its usual size wherever its margin needs more rows.
+fn View.diagram(self, plan: Plan, description: Str) -> Html {
   hours = @hours(plan.site, outermost_days(plan))
   markers = @markers(plan.site.cameras, hours)
 
+  (width, height) = @usual_size()
   var left = 0, top = 0, right = width, bottom = height
   for at in markers.map(marker => marker.at) + @compass_places(markers) {
     (x, y) = (pixel(at.x), pixel(at.y))
@@ -108,31 +112,6 @@ fn View.shapes(self, plan: Plan, hours: [HourMark], markers: [Marker]) -> List<H
   shapes
 }
 
-// The bearing at which drawing starts and ends.
-fn View.seam(self) -> Int {
-  match self {
-    :panorama(left_edge) => left_edge
-    :overhead => 0
-  }
-}
-
-fn View.point(self, bearing: Int, height: Int) -> Point {
-  @point_after_seam(angles.clockwise(@seam(), bearing), height)
-}
-
-// A negative height is in the margin, where the labels go.
-fn View.point_after_seam(self, turn: Int, height: Int) -> Point {
-  across = angles.to_degrees(turn)
-  down = angles.to_degrees(right_angle - height)
-  match self {
-    :panorama(_) => Point { x: 35.0 + 2.5 * across, y: 15.0 + 3.0 * down }
-    :overhead => Point {
-      x: 240.0 + 2.2 * down * across.to_radians().sin(),
-      y: 240.0 - 2.2 * down * across.to_radians().cos(),
-    }
-  }
-}
-
 fn View.stretch(self, stretch: Stretch) -> List<Html> {
   if not stretch.is_measured { return @band(stretch.arc, 0, right_angle, color(:unknown)) }
 
@@ -156,12 +135,6 @@ fn View.band(self, arc: Arc, low: Int, high: Int, fill: Str) -> List<Html> {
   shapes
 }
 
-// Returns a line of one height, between two turns from the seam.
-fn View.contour(self, from: Int, to: Int, height: Int) -> List<Point> {
-  steps = if self is :overhead { (to - from).ceil_div(3 * degree) } else { 1 }
-  List.filled_by(steps + 1, i => @point_after_seam(from + (to - from) * i / steps, height))
-}
-
 fn View.grid(self, markers: [Marker]) -> List<Html> {
   var shapes = List<Html>()
   for height in 0..right_angle by grid_step {
@@ -183,7 +156,7 @@ fn View.grid(self, markers: [Marker]) -> List<Html> {
 // Returns where the number for one of the grid's heights goes, if it has one.
 fn View.label_place(self, height: Int) -> Point? {
   start = @point_after_seam(0, height)
-  if self is :panorama(_) { return Point { ..start, x: start.x - 16.0 } }
+  if self is :panorama(_) { return Point { ..start, x: start.x - label_offset } }
   if height > 0 and height % (30 * degree) == 0 { start } else { none }
 }
 
@@ -191,9 +164,8 @@ fn View.label_place(self, height: Int) -> Point? {
 fn View.compass_places(self, markers: [Marker]) -> List<Point> {
   List.filled_by(compass_points.size, index => {
     bearing = index * 45 * degree
-
-    // A marker that's farther to the side than this is clear of even the longest name.
-    near = markers.filter(marker => @point(marker.facing, 0).distance(@point(bearing, 0)) < 40.0)
+    near =
+      markers.filter(marker => @point(marker.facing, 0).distance(@point(bearing, 0)) < name_spacing)
     @point(bearing, (near.map(marker => marker.height).min() else first_row) - row_height)
   })
 }
@@ -203,7 +175,7 @@ fn View.markers(self, cameras: [Camera], hours: [HourMark]) -> List<Marker> {
   var markers = List<Marker>(), taken = hours.map(hour => hour.at)
   for camera in cameras {
     var height = first_row, at = @point(camera.facing, height)
-    while taken.any(other => at.distance(other) < 19.5) {
+    while taken.any(other => at.distance(other) < marker_spacing) {
       height -= row_height
       at = @point(camera.facing, height)
     }
@@ -231,7 +203,7 @@ fn View.sun_path(self, site: Site, day: Day) -> SunPath {
 
     // A jump of over half the panorama's width means that the sun has crossed the seam.
     point = @point(position.bearing, position.height)
-    is_joined = previous is some(before) and (point.x - before.x).abs() < 450.0
+    is_joined = previous is some(before) and (point.x - before.x).abs() < F64(sky_width) / 2.0
     points.push(PathPoint { at: point, is_joined })
     previous = point
   }
@@ -246,7 +218,7 @@ fn SunPath.shape(self, is_dashed: Bool) -> Html {
   }
 
   dashes = if is_dashed { "6 4" } else { "none" }
-  "<path d='{path}' fill='none' stroke='{sun_color}' stroke-width='2' stroke-dasharray='{dashes}'/>"
+  "<path d='{path}' fill='none' stroke='{sun_color}' stroke-width='{path_width}' stroke-dasharray='{dashes}'/>"
 }
 
 // Marks the sun at each hour, except where that would crowd an earlier mark. Two paths can lie on
@@ -261,7 +233,7 @@ fn View.hours(self, site: Site, days: [Day]) -> List<HourMark> {
 
       position = sun.position(site.place, moment)
       point = @point(position.bearing, position.height)
-      is_crowded = marks.any(other => point.distance(other.at) < 19.0)
+      is_crowded = marks.any(other => point.distance(other.at) < hour_spacing)
       if position.height < 0 or is_crowded { continue }
 
       marks.push(HourMark { at: point, hour: site.zone.format("%-H", moment), is_open: index > 0 })
@@ -281,12 +253,6 @@ fn HourMark.shapes(self) -> List<Html> {
   } else {
     [dot(@at, hour_radius, sun_color), label(@at, @hour, "#fff")]
   }
-}
-
-fn Point.distance(self, other: Point) -> F64 { (@x - other.x).hypot(@y - other.y) }
-
-fn pixel(coordinate: F64) -> Int {
-  coordinate.round().to_int() else panic("a point is on the page")
 }
 
 fn points_text(points: [Point]) -> Text {

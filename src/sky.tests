@@ -38,6 +38,11 @@ test "the overhead view is a map, with east on the right" {
   expect points_text([View.overhead.point(123_00, 90_00)]) == "240.0,240.0"
 }
 
+test "the diagrams have their usual sizes, and a sign may be from 3° to 87° up" {
+  expect View.panorama(0).usual_size() == (950, 335) and View.overhead.usual_size() == (480, 480)
+  expect (lowest_sign, highest_sign) == (3_00, 87_00)
+}
+
 test "a stretch that crosses the panorama's edge is drawn at both ends" {
   pieces = View.panorama(0).band(Arc { start: 350_00, width: 30_00 }, 0, 10_00, "red")
   expect pieces.size == 2
