@@ -23,17 +23,17 @@ type Obstacle =
   | line(from: Point, to: Point)
 
 // The compass points' names aren't among them, since they're well outside the sky.
-fn View.obstacles(self, paths: [SunPath], hours: [HourMark], markers: [Marker]) -> List<Obstacle> {
+fn Layout.obstacles(self) -> List<Obstacle> {
   var obstacles = List<Obstacle>()
-  for hour in hours { obstacles.push(:circle(hour.at, F64(hour_radius))) }
-  for marker in markers { obstacles.push(:circle(marker.at, F64(marker_radius))) }
-  for height in 0..right_angle by grid_step {
-    if @label_place(height) is some(at) {
+  for hour in @hours { obstacles.push(:circle(hour.at, F64(hour_radius))) }
+  for marker in @markers { obstacles.push(:circle(marker.at, F64(marker_radius))) }
+  for line in @grid {
+    if line.label_at is some(at) {
       obstacles.push(:box(at, label_half_width, label_half_height))
     }
   }
 
-  for path in paths {
+  for path in @paths {
     for i, point in path.points {
       if point.is_joined { obstacles.push(:line(path.points[i - 1].at, point.at)) }
     }
@@ -113,13 +113,4 @@ fn Obstacle.touches_sign(self, at: Point) -> Bool {
         and aside <= width * rise.abs() + height * run.abs()
     }
   }
-}
-
-fn unknown_sign(at: Point) -> List<Html> {
-  (left, top) = ((at.x - sign_half_width).to_fixed(1), (at.y - sign_half_height).to_fixed(1))
-  (width, height) = (2.0 * sign_half_width, 2.0 * sign_half_height)
-  [
-    "<rect x='{left}' y='{top}' width='{width}' height='{height}' rx='4' fill='#8a2a6b'/>",
-    label(at, "unknown", "#fff"),
-  ]
 }
