@@ -89,8 +89,10 @@ pub fn position(plans: [Plan], site_name: Str) -> Size {
   plans.find_where(plan => plan.site.name == site_name) else panic("every site has a plan")
 }
 
-pub fn Plan.offer_for(self, shot: Shot) -> read Offer {
-  @offers.first_where(offer => offer.shot == shot) else panic("a plan has all of its site's shots")
+// Shots with the same request have the same windows, so the first of them serves for all.
+pub fn Plan.offer_for(self, request: Request) -> read Offer {
+  @offers.first_where(offer => offer.shot.request == request)
+    else panic("a plan has all of its site's shots")
 }
 
 fn days_of(site: Site, run: Run, track: Track) -> List<Day> {

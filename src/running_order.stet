@@ -136,7 +136,7 @@ fn preference(there: [Candidate], scene: Scene) -> Int {
 // Takes a scene that no date could take, and returns the first reason that applies.
 fn reason_for(plans: [Plan], scene: Scene, work_days: [WorkDay], round: Interval) -> Reason {
   site_plan = plan.find(plans, scene.site)
-  if scene.cameras.all(camera => site_plan.offer_for(scene.shot(camera)).windows.is_empty()) {
+  if scene.cameras.all(camera => site_plan.offer_for(scene.request(camera)).windows.is_empty()) {
     return :no_window
   }
 

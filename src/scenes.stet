@@ -19,9 +19,12 @@ pub data Scene {
 // A scene, as seen from one camera.
 pub data Shot { scene: Text, site: Text, camera: Text, request: Request }
 
-pub fn Scene.shot(self, camera: Camera) -> Shot {
-  request = Request { light: @light, facing: camera.facing, minutes: @minutes }
-  Shot { scene: @name, site: @site, camera: camera.name, request }
+pub fn Scene.request(self, camera: Camera) -> Request {
+  Request { light: @light, facing: camera.facing, minutes: @minutes }
+}
+
+fn Scene.shot(self, camera: Camera) -> Shot {
+  Shot { scene: @name, site: @site, camera: camera.name, request: @request(camera) }
 }
 
 pub fn shots_of(scenes: [Scene]) -> List<Shot> {

@@ -57,7 +57,7 @@ pub fn WorkDay.candidates(
 pub fn fits_alone(plans: [Plan], scene: Scene, work_days: [WorkDay], round: Interval) -> Bool {
   at = plan.position(plans, scene.site)
   for camera in scene.cameras {
-    offer = plans[at].offer_for(scene.shot(camera))
+    offer = plans[at].offer_for(scene.request(camera))
     for work in work_days {
       round_times = work.round_times(plans[at].site, round)
       for window in offer.windows_in(work.day) {
@@ -118,7 +118,7 @@ fn slots_for(
   for camera in scene.cameras {
     invariant every slot in slots { slot.is_found(plan, scene, open) }
 
-    for window in plan.offer_for(scene.shot(camera)).windows_in(day) {
+    for window in plan.offer_for(scene.request(camera)).windows_in(day) {
       for allowed in open {
         period = room_in(window, allowed, scene, round_times) else continue
         slots.push(Slot { camera, period })
