@@ -129,7 +129,7 @@ fn Source.next_whole_row(edit self) -> Bool {
   has_row = @reader.next() catch e { fail Mistake { line: e.line, message: "{e.kind.message()}" } }
   mark = @ditto_mark else return has_row
 
-  // The reader ends just before the mark's row if that's its first cell, and otherwise inside it.
+  // The reader's text ends inside the mark's row, or just before it if the mark starts the row.
   last_line = @reader.line + @reader.row.sum(cell => cell.count("\n"))
   if not has_row or last_line == mark.line { fail mark.mistake() }
   true
