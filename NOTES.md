@@ -50,7 +50,6 @@ Windows and times:
   order keeps them apart.
 - A time has its zone's abbreviation if the clocks change on the date that it's listed under, or
   during its window.
-- The zones' rules are built into the program, so a change in the law needs a new build.
 - Until 2010, a few zones, such as Newfoundland's, turned their clocks back across midnight. The
   repeated time counts as part of the later date, and is printed with the earlier one.
 - A date that the site's clocks skipped has no windows, and its row says so.
@@ -72,8 +71,6 @@ What's written:
   the later sites keep their old cards.
 - running-order.csv is saved after the cards, as UTF-8 with LF line ends. A name that a spreadsheet
   would run as a formula gets a ' first.
-- A run leaves any other file in the folder alone, so one without `--hours` keeps an old
-  running-order.csv.
 - An "unknown" sign is in the middle of its gap, unless it has to move in from the panorama's edge.
   It's 48° up, or else at the nearest clear height from 3° to 87°, in quarters of a degree and the
   higher on a tie. It stays inside the sky, a pixel from what it avoids, and may cover the grid, a

@@ -1,32 +1,45 @@
 # Location Sunlight Cards
 
-Combines scouts' skyline measurements with a scene list, and writes a card for each site. A card is
-one printable web page. It has two sun diagrams, the windows in which each scene has its light, and
-the times at which the skyline blocks the sun on each date. With `--hours`, it also makes a
-[running order](#the-running-order) for one crew.
+This program tells a film crew when each camera position will have the light that the director wants.
+You give it the skylines that your scouts measured, a scene list and the possible shooting dates. It
+follows the sun across those dates, finds when buildings or hills block it, and writes a card for
+each site.
+
+A card is one printable web page. It has two sun diagrams, the windows of time in which each scene
+has its light, and the times at which the skyline blocks the sun on each date. The program can also
+make a [running order](#the-running-order) for one crew. Read its [limits](#limits) before you rely
+on it for a shoot.
+
+## Making cards
+
+From this folder, build the program and run it on the example:
 
     stet build
     tmp/main example/london.txt --scenes example/scenes.csv \
       --dates 2027-06-14..2027-06-18,2027-06-21 --out cards
 
-That writes cards/mill-yard.html and cards/heath-ridge.html, and prints a line for each scene and
-camera, such as:
+That writes cards/mill-yard.html and cards/heath-ridge.html, which you can open in a browser. It also
+prints a line for each scene and camera:
 
-    12 The letter    Bench  behind for 45 min  6 windows, up to 3 h 49 min
-    13 Picnic        Bench  shade for 2 h      no window: the light is certain for only 18 min
-    15 Walking home  Path   behind for 30 min  no window: the skyline isn't measured where it matters
+    Mill Yard (mill-yard.html)
+      4 Mara arrives  Gate          behind for 1 h 30 min  6 windows, up to 5 h 19 min
+      7 The handover  Gate          side for 1 h           no window: the light is certain for only 39 min
+      7 The handover  Loading door  side for 1 h           12 windows, up to 5 h 17 min
+      9 Close-ups     Loading door  shade for 2 h          6 windows, up to 4 h 4 min
 
-You can give several surveys, and any dates from 2000 to 2099. It exits with 0 if the cards were
-written, even if a scene has no window. It exits with 1 for a mistake in a file, 2 for a wrong option
-or a file that can't be read as UTF-8, and 3 if it can't write. An `--out` folder in which a card or the
-running order would replace one of the inputs is a wrong option. Each year of consecutive dates takes
-about 20 MB of memory, and more for each scene and camera on the largest card: a year of 100 scenes
-from two cameras took 250 MB. A running order adds more, since every site's windows are kept at once.
+    Heath Ridge (heath-ridge.html)
+      12 The letter    Bench  behind for 45 min  6 windows, up to 3 h 49 min
+      13 Picnic        Bench  shade for 2 h      no window: the light is certain for only 18 min
+      15 Walking home  Path   behind for 30 min  no window: the skyline isn't measured where it matters
+
+For your own shoot, write a survey and a scene list as the next two sections show. You can give
+several surveys, and any dates from 2000 to 2099.
 
 ## A survey
 
 A survey is a text file with one or more sites. Angles are in degrees, and bearings run clockwise
-from north. Measure the skyline from where the actors will stand.
+from true north, unless the site gives a declination. Measure the skyline from where the actors will
+stand. Take a reading at each peak and dip, and on both sides of a wall's edge.
 
     # A line that starts with # is a comment.
     site: Mill Yard
@@ -48,53 +61,13 @@ from north. Measure the skyline from where the actors will stand.
 | `max gap` | Optional. Neighboring readings that are farther apart than this aren't joined. It's 45 by default. |
 | `permit` | Optional. One date or range, and hours, as in `2027-06-14..2027-06-18, 09:00-17:00`. Repeat it to add more. A site with none is always open. Permits limit bookings, and never change windows. |
 
-Lines end in LF or CRLF. Pasted text can have other characters that look like a new line: a lone CR,
-a vertical tab, a form feed, U+0085, U+2028 or U+2029. One of those between a line's first and last
-visible characters is a mistake, even in a comment. Only those six are looked for, so a reading that's
-on a comment's line for any other reason, such as an editor's wrapping, is still part of the comment.
-
-A zone's offset from UTC, at 12:00 UTC on the earliest shooting date, is compared with the longitude,
-at 15° an hour, the shorter way around a 24-hour clock. More than 4 hours apart is a mistake. Sites
-south of 60° S aren't checked, since Antarctic camps keep distant zones. Smaller slips pass, such as
-a lost sign near Greenwich or the date line, or `EST` for New York.
-
-Everywhere between two joined readings, the sun is **direct** only above their top, **blocked** below
-the lower one, and otherwise **too close to call**. Any other direction is **unknown**, however high
-the sun is.
-
-The **top** is the greatest height at which a straight edge from one reading to the other appears,
-rounded up to 0.01°. A flat roof that's 30° high at bearings 158 and 202 has a top of 31.92°. At
-bearing b, the edge's height h is given by:
-
-    tan h = (tan h1 · sin(b2 − b) + tan h2 · sin(b − b1)) / sin(b2 − b1)
-
-If the edge is highest at an end, or either reading is ±90°, the top is just the higher reading.
-Anything else between two readings, such as a chimney, goes unseen. So take a reading at each peak
-and dip, and on both sides of a wall's edge.
-
-On both diagrams, a camera's number is at the end of its line of sight, just past the horizon. Where
-it would touch another number, it goes farther out along its own line, and the diagram grows to hold
-it. Each number can be read when up to six cameras face the same way or nearly so. More are stacked
-in the same way, but may not suit a printed page.
-
-A gap of 30° or more has an "unknown" sign. It keeps its bearing, and moves higher or lower over the
-sky until it touches no sun's path, no number and no other sign. If no height is clear, as when the
-sun climbs straight up the middle of the gap, that diagram leaves the gap to its color. The caption
-still lists it.
-
 ## The scene list
 
-It's a CSV file with these columns, in any order. Other columns are ignored. Leave the camera blank
-to try each one at the site.
+The scene list is a CSV file with these columns, in any order. Other columns are ignored. Leave the
+camera blank to try each one at the site.
 
     scene,site,camera,light,minutes
     4 Mara arrives,Mill Yard,Gate,behind,90
-
-A ditto mark (`"`) is a mistake in any column, since CSV would join the rows from there to the next
-quote. So write the words out. A cell's opening quote counts as one if the cell runs past that line's
-end, and only spaces, or nothing, lie between the quote and the next separator or the line's end. Any
-other quoted cell may have several lines. So a stray quote with words after it, as in `" again`, isn't
-caught, and still hides rows if a later cell ends in a quote.
 
 | Light | Meaning |
 |-|-|
@@ -107,13 +80,42 @@ The sun is down until its center is 0.5° up, even over a lower skyline. Twiligh
 An optional `prep` column gives the whole minutes of setting up just before a scene. Blank is 0, and
 prep needs no light. Without `--hours`, the column is ignored.
 
-With `--hours`, if no column is called `prep`, one whose name begins with `prep` in any case, such as
-`Prep (min)`, is a mistake. Call it `prep`, or add a `prep` column. Other names, such as `Setup` or
-`Camera prep`, aren't caught, so those columns are ignored and the scenes get no prep.
+## Reading a card
+
+A **window** is a stretch of time in which every minute has the scene's light, and which lasts long
+enough for the scene. The card lists each scene's windows by date, or says why there's none.
+
+### Sunlight
+
+Neighboring readings are joined unless they're farther apart than the max gap. Everywhere between two
+joined readings, the sun is **direct** only above their top, **blocked** below the lower one, and
+otherwise **too close to call**. Any other direction is **unknown**, however high the sun is.
+
+The **top** is the greatest height at which a straight edge from one reading to the other appears,
+rounded up to 0.01°. A flat roof that's 30° high at bearings 158 and 202 has a top of 31.92°. At
+bearing b, the edge's height h is given by:
+
+    tan h = (tan h1 · sin(b2 − b) + tan h2 · sin(b − b1)) / sin(b2 − b1)
+
+If the edge is highest at an end, or either reading is ±90°, the top is just the higher reading.
+
+### The diagrams
+
+The first diagram unrolls the skyline as a panorama. The second is a round map, with the horizon at
+its rim. Both show the sun's path and hours on the shooting dates when it's farthest north and south.
+
+On both diagrams, a camera's number is at the end of its line of sight, just past the horizon. Where
+it would touch another number, it goes farther out along its own line, and the diagram grows to hold
+it.
+
+A gap of 30° or more has an "unknown" sign. It keeps its bearing, and moves higher or lower over the
+sky until it touches no sun's path, no number and no other sign. If no height is clear, as when the
+sun climbs straight up the middle of the gap, that diagram leaves the gap to its color. The caption
+still lists it.
 
 ## The running order
 
-Add `--hours 07:00-19:00` to the command above, and the summary is followed by:
+Add `--hours 07:00-19:00` to the example's command, and the summary is followed by:
 
     Running order (running-order.csv)
       2027-06-14  09:13–10:13  7 The handover  Mill Yard    Loading door
@@ -125,10 +127,13 @@ Add `--hours 07:00-19:00` to the command above, and the summary is followed by:
       13 Picnic        no window
       15 Walking home  no window
 
+running-order.csv is saved beside the cards. `call` is when the prep begins, and the scenes that are
+left out come last, with the reason as the note. Each card also lists its own site's bookings and
+left-out scenes, above the windows.
+
 Hours cover each minute in which the site's clocks show from the first time up to, but not including,
 the second, which may be 24:00. `--move 45` gives the whole minutes needed between sites. It's 60 by
-default, and needs `--hours`. `--hours` is a wrong option if two sites with scenes have different
-clocks at any time in the shooting dates.
+default, and needs `--hours`.
 
 `--round 15` starts every scene on a round time, when the site's clocks show a multiple of 15 minutes
 past the hour. So 14:47 becomes 15:00, and 14:45 stays. It takes 1, 5, 10, 15, 20, 30 or 60, is 1 by
@@ -142,6 +147,8 @@ windows. With its prep, it lies within one shooting date, the hours and its site
 never overlap, and on one date those at different sites are at least the move apart. Both rules count
 the prep as part of the booking.
 
+The bookings are chosen in four steps:
+
 1. The scenes that would fit alone on the fewest dates go first, with ties in the list's order.
 2. Each gets a date on which it and the scenes already there can all be booked, in any order and from
    any of their cameras. A date that already has its site is preferred, then an empty one, then any
@@ -151,13 +158,7 @@ the prep as part of the booking.
 4. In that order, each scene starts on the earliest round time that it can. A blank camera becomes the
    survey's first that serves at that time.
 
-It has these limits:
-
-- A date holds at most 10 scenes.
-- A scene never changes date once it has one, so another choice of dates might fit more scenes.
-- No time is kept for a move between one date's last scene and the next date's first.
-
-A scene that's left out has the first of these reasons that applies. The exit is still 0.
+A scene that's left out has the first of these reasons that applies.
 
 | Reason | Meaning |
 |-|-|
@@ -166,9 +167,72 @@ A scene that's left out has the first of these reasons that applies. The exit is
 | `no round start` | It fits no date alone, but would fit one with `--round 1`. |
 | `no room` | It fits a date alone, but none beside the scenes that are booked there. |
 
-running-order.csv is saved beside the cards. `call` is when the prep begins, and the scenes that are
-left out come last, with the reason as the note. Each card also lists its own site's bookings and
-left-out scenes, above the windows. 200 scenes at 30 sites over 60 dates take a few seconds.
+## Mistakes and exit codes
+
+| Exit code | Meaning |
+|-|-|
+| 0 | The cards were written, even if a scene has no window or is left out. |
+| 1 | A survey or the scene list has a mistake. The message gives its line, and nothing is written. |
+| 2 | An option is wrong, or a file can't be read as UTF-8. |
+| 3 | The program can't write. |
+
+`--out` is a wrong option if a card or the running order would replace one of the inputs there.
+`--hours` is a wrong option if two sites with scenes have different clocks at any time in the shooting
+dates.
+
+These four slips count as mistakes, since they would otherwise give a wrong answer with no warning.
+
+- **A zone doesn't fit its longitude.** The zone's offset from UTC, at 12:00 UTC on the earliest
+  shooting date, is compared with the longitude, at 15° an hour, the shorter way around a 24-hour
+  clock. More than 4 hours apart is a mistake.
+- **A survey has an unusual line break.** Lines end in LF or CRLF. Pasted text can have other
+  characters that look like a new line: a lone CR, a vertical tab, a form feed, U+0085, U+2028 or
+  U+2029. One of those between a line's first and last visible characters is a mistake, even in a
+  comment.
+- **The scene list has a ditto mark** (`"`), in any column. CSV would join the rows from there to the
+  next quote, so write the words out. A cell's opening quote counts as one if the cell runs past that
+  line's end, and only spaces, or nothing, lie between the quote and the next separator or the line's
+  end. Any other quoted cell may have several lines.
+- **The prep column has a longer name.** With `--hours`, if no column is called `prep`, one whose name
+  begins with `prep` in any case, such as `Prep (min)`, is a mistake. Call it `prep`, or add a `prep`
+  column.
+
+## Limits
+
+Some slips in your files pass unnoticed:
+
+- A wrong latitude isn't caught, and swapped coordinates may not be. Each card shows its site's
+  position, so check it there.
+- A small slip in a longitude or a zone passes, such as a lost sign near Greenwich or the date line,
+  or `EST` for New York. Zones south of 60° S aren't checked, since Antarctic camps keep distant ones.
+- Anything that stands between two readings, such as a chimney, goes unseen.
+- Only the six unusual line breaks above are looked for. A reading that's on a comment's line for any
+  other reason, such as an editor's wrapping, is still part of the comment.
+- A stray quote with words after it, as in `" again`, isn't taken for a ditto mark. It still hides rows
+  if a later cell ends in a quote.
+- A prep column with a name such as `Setup` or `Camera prep` is ignored, so the scenes get no prep.
+
+What's written can mislead you in these ways:
+
+- A run leaves the other files in `--out` alone. So a renamed site's old card stays there with its old
+  bookings, and so does an old running-order.csv after a run without `--hours`.
+- When a window passes midnight into a date whose clocks change, the earlier date's row may not name
+  the zone. The later date's row does. For example, a window in Antarctica/Troll that's listed under
+  30 October 2027 as `20:17–31 Oct 01:42` ends at a time that the clocks show twice.
+- Each camera's number can be read when up to six cameras face the same way or nearly so. More are
+  stacked in the same way, but may not suit a printed page.
+- The zones' rules are built into the program, so a change in the law needs a new build.
+
+The running order has three limits:
+
+- A date holds at most 10 scenes.
+- A scene never changes date once it has one, so another choice of dates might fit more scenes.
+- No time is kept for a move between one date's last scene and the next date's first.
+
+A long shoot needs memory. Each year of consecutive dates takes about 20 MB, and more for each scene
+and camera on the largest card: a year of 100 scenes from two cameras took 250 MB. A running order
+adds more, since every site's windows are kept at once. One for 200 scenes at 30 sites over 60 dates
+takes a few seconds.
 
 ## What's proved, and what's tested
 
@@ -230,3 +294,6 @@ This is how the rest is tested:
 | The running order as it's printed, saved and put on the cards | By examples that read all three. |
 | The bars and diagrams | By reading colors and positions back from the SVG, and the room that each marker and sign takes, for generated cameras, gaps, latitudes and dates. No test renders a page. |
 | Finished cards | test/cross_check.py compares their windows and each day's times with a separate calculation, at eight places around the world. |
+
+To run all of these checks, use `stet prove --thorough` and then `stet test --thorough --scripts`.
+NOTES.md has the rules that must always hold, and the smaller ones that aren't given here.

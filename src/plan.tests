@@ -178,6 +178,15 @@ test "a window of several days has its dates under each, and names the zones aro
   ]
 }
 
+// README.md gives this as a limit, since the clocks show 01:42 again two hours later.
+test "a window that ends before the clocks change names its zone only under the later date" {
+  lines = "position: -80, 0\ntime zone: Antarctica/Troll\ncamera: C, 0\n"
+    + "skyline: 180, 80\nskyline: 200, 80\nskyline: 230, 80\nskyline: 260, 80\n"
+  rows = listed(samples.plan_of(lines, "2027-10-30..2027-10-31", "1,S,C,shade,30"))
+  expect rows[0].ends_with(", 20:17–31 Oct 01:42")
+  expect rows[1].starts_with("30 Oct 20:17 +02–01:42 +02, ")
+}
+
 test "a day whose clocks change at midnight names its zones too" {
   plan = plan_for("-89, 0", "America/Santiago", 60, 0, "shade, 60", "2027-09-04..2027-09-06")
   expect plan.days.map(day => wording.times(plan.site.zone, day.period, day.period))
